@@ -1,0 +1,79 @@
+// Fractions of any size.
+import big { Integer }
+import ./field { Field }
+
+// A fraction in its lowest terms, with a positive denominator, so `==` compares values.
+pub type Rational { pub readonly numerator: Integer, pub readonly denominator: Integer }
+
+// Returns the greatest common divisor, which is never negative.
+pub fn gcd(a: Integer, b: Integer) -> Integer { a.magnitude.gcd(b.magnitude).to_integer() }
+
+pub fn lcm(a: Integer, b: Integer) -> Integer { exact_quotient(a, gcd(a, b)).mul(b).abs() }
+
+// Divides by a number that is known to be a factor.
+pub fn exact_quotient(n: Integer, factor: Integer) -> Integer {
+  division = n.div_rem_truncated(factor) else panic("division by zero")
+  if not division.remainder.is_zero() { panic("the divisor isn't a factor") }
+  division.quotient
+}
+
+pub fn Rational.new(numerator: Integer, denominator: Integer) -> Rational {
+  require not denominator.is_zero()
+
+  common = gcd(numerator, denominator)
+  divisor = if denominator.negative { common.neg() } else { common }
+  Rational {
+    numerator: exact_quotient(numerator, divisor),
+    denominator: exact_quotient(denominator, divisor),
+  }
+}
+
+pub fn Rational.of_integer(take n: Integer) -> Rational {
+  Rational { numerator: n, denominator: Integer.from_int(1) }
+}
+
+pub fn Rational.ratio(numerator: Int, denominator: Int) -> Rational {
+  Rational(Integer.from_int(numerator), Integer.from_int(denominator))
+}
+
+pub Rational is Field {
+  fn whole(n: Int) -> Rational { Rational.of_integer(Integer.from_int(n)) }
+
+  fn is_zero(self) -> Bool { @numerator.is_zero() }
+
+  fn add(self, other: Rational) -> Rational {
+    Rational(
+      @numerator.mul(other.denominator).add(other.numerator.mul(@denominator)),
+      @denominator.mul(other.denominator),
+    )
+  }
+
+  fn neg(self) -> Rational {
+    Rational { numerator: @numerator.neg(), denominator: @denominator }
+  }
+
+  fn mul(self, other: Rational) -> Rational {
+    Rational(@numerator.mul(other.numerator), @denominator.mul(other.denominator))
+  }
+
+  fn inverse(self) -> Rational { Rational(@denominator, @numerator) }
+}
+
+// Returns -1, 0 or 1.
+pub fn Rational.sign(self) -> Int { @numerator.sign() }
+
+pub fn Rational.abs(self) -> Rational {
+  if @sign() < 0 { @neg() } else { self }
+}
+
+pub fn Rational.is_less_than(self, other: Rational) -> Bool { @sub(other).sign() < 0 }
+
+pub fn Rational.floor(self) -> Integer {
+  division = @numerator.div_rem_floor(@denominator) else panic("a denominator is never zero")
+  division.quotient
+}
+
+// Returns none unless this is a whole number that fits in an Int.
+pub fn Rational.to_int(self) -> Int? {
+  if @denominator.to_int() == 1 { @numerator.to_int() } else { none }
+}
