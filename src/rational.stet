@@ -4,6 +4,12 @@ import ./field { Field }
 
 // A fraction in its lowest terms, with a positive denominator, so `==` compares values.
 pub type Rational { pub readonly numerator: Integer, pub readonly denominator: Integer }
+  claim @denominator.value() > 0
+
+// Says that this fraction is exactly top/bottom.
+spec fn Rational.is_ratio(self, top: Int, bottom: Int) -> Bool {
+  @numerator.value() * bottom == top * @denominator.value()
+}
 
 // Returns the greatest common divisor, which is never negative.
 pub fn gcd(a: Integer, b: Integer) -> Integer { a.magnitude.gcd(b.magnitude).to_integer() }
@@ -12,6 +18,8 @@ pub fn lcm(a: Integer, b: Integer) -> Integer { exact_quotient(a, gcd(a, b)).mul
 
 // Divides by a number that is known to be a factor.
 pub fn exact_quotient(n: Integer, factor: Integer) -> Integer {
+  claim factor.value() != 0 and result.value() * factor.value() == n.value()
+
   division = n.div_rem_truncated(factor) else panic("division by zero")
   if not division.remainder.is_zero() { panic("the divisor isn't a factor") }
   division.quotient
@@ -19,6 +27,7 @@ pub fn exact_quotient(n: Integer, factor: Integer) -> Integer {
 
 pub fn Rational.new(numerator: Integer, denominator: Integer) -> Rational {
   require not denominator.is_zero()
+  claim result.is_ratio(numerator.value(), denominator.value())
 
   common = gcd(numerator, denominator)
   divisor = if denominator.negative { common.neg() } else { common }
@@ -42,6 +51,12 @@ pub Rational is Field {
   fn is_zero(self) -> Bool { @numerator.is_zero() }
 
   fn add(self, other: Rational) -> Rational {
+    claim result.is_ratio(
+      @numerator.value() * other.denominator.value()
+        + other.numerator.value() * @denominator.value(),
+      @denominator.value() * other.denominator.value(),
+    )
+
     Rational(
       @numerator.mul(other.denominator).add(other.numerator.mul(@denominator)),
       @denominator.mul(other.denominator),
@@ -53,10 +68,19 @@ pub Rational is Field {
   }
 
   fn mul(self, other: Rational) -> Rational {
+    claim result.is_ratio(
+      @numerator.value() * other.numerator.value(),
+      @denominator.value() * other.denominator.value(),
+    )
+
     Rational(@numerator.mul(other.numerator), @denominator.mul(other.denominator))
   }
 
-  fn inverse(self) -> Rational { Rational(@denominator, @numerator) }
+  fn inverse(self) -> Rational {
+    claim result.is_ratio(@denominator.value(), @numerator.value())
+
+    Rational(@denominator, @numerator)
+  }
 }
 
 // Returns -1, 0 or 1.
