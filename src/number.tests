@@ -1,0 +1,52 @@
+type Small = Int where -4 <= it <= 4
+
+// Stands for (a + b sqrt(2) + c sqrt(3) + d sqrt(6) + e pi) / (1 + f pi).
+data Sample { a: Small, b: Small, c: Small, d: Small, e: Small, f: Small }
+
+fn root(n: Int) -> Number { of_surd(polynomial.one(), integer(n)) }
+
+fn Sample.exact(self) -> Number {
+  roots = root(2).times(@b).add(root(3).times(@c)).add(root(6).times(@d))
+  top = Number.whole(@a).add(roots).add(Number.pi().times(@e))
+  top.div(Number.whole(1).add(Number.pi().times(@f)))
+}
+
+fn Sample.float(self) -> F64 {
+  pi = 3.141592653589793
+  roots = F64(@b) * F64(2).sqrt() + F64(@c) * F64(3).sqrt() + F64(@d) * F64(6).sqrt()
+  (F64(@a) + roots + F64(@e) * pi) / (1.0 + F64(@f) * pi)
+}
+
+test "the laws of arithmetic hold" (first: Sample, second: Sample) {
+  x = first.exact()
+  y = second.exact()
+  expect x.add(y).sub(x) == y
+  expect x.add(y).mul(x.sub(y)) == x.mul(x).sub(y.mul(y))
+  if not y.is_zero() { expect x.mul(y).div(y) == x }
+}
+
+test "numbers are ordered as their decimal values are" (first: Sample, second: Sample) {
+  gap = first.float() - second.float()
+  expected = if gap.abs() < 1e-12 { 0 } else if gap < 0.0 { -1 } else { 1 }
+  expect first.exact().compare(second.exact()) == expected
+}
+
+test "a sign is right beyond the reach of floating point" {
+  // This fraction is above pi by about 2e-31.
+  close = Number.ratio(5_706_674_932_067_741, 1_816_491_048_114_374)
+  expect Number.pi().compare(close) == -1
+  expect Number.pi().compare(close.sub(Number.ratio(1, 10).pow(30))) == 1
+}
+
+test "square roots are alike even if a square factor was never taken out" {
+  hidden = root(2 * 1_000_003 * 1_000_003)
+  expect hidden == root(2).times(1_000_003)
+  expect hidden.mul(root(2)).to_rational() == Rational.whole(2_000_006)
+
+  mixed = hidden.add(root(3)).add(root(6)).add(Number.whole(1))
+  expect mixed.mul(mixed.inverse()).is_one()
+}
+
+expect root(2).mul(root(3)) == root(6)
+expect root(2) != root(3)
+expect Number.pi().inverse().to_rational() is none
