@@ -30,7 +30,7 @@ pub fn is_reversed(angle: Number) -> Bool {
 }
 
 // Returns the tangent of pi/8 for that angle, and otherwise none. It's the only `rest` apart from
-// zero whose sine is a Number times its cosine.
+// zero that is also the `rest` of its negative, so its sine and cosine are like terms.
 pub fn exact_tangent(rest: Number) -> Number? {
   if multiple_of_pi(rest) != Rational.ratio(1, 8) or rest.times(8) != Number.pi() { return none }
 

@@ -1,0 +1,82 @@
+// Small generated signals, and their values in floating point, which owe nothing to the exact code.
+import math { pi }
+import ./field { Field }
+import ./number { InPi, Number }
+import ./signal { Line, Shape, Signal, Wave }
+
+pub type Small = Int where -2 <= it <= 2
+pub type Power = Int where 0 <= it <= 2
+
+// Stands for whole + fortieths * pi/40. That takes in the awkward angles pi/5 and pi/8.
+pub data Angle { whole: Small, fortieths: i8 }
+
+pub data SampleTerm {
+  coefficient: Small,
+  power: Power,
+  rate: Small,
+  shift: Small,
+  frequency: Small,
+  phase: Angle,
+  wave: Wave,
+}
+
+pub type SampleTerms = List<SampleTerm> where it.size <= 3
+
+pub fn Angle.exact(self) -> Number {
+  Number.whole(@whole).add(Number.pi().mul(Number.ratio(@fortieths, 40)))
+}
+
+pub fn signal_of(terms: [SampleTerm]) -> Signal {
+  signal.sum(terms.map(term => {
+    growth = Line { slope: Number.whole(term.rate), offset: Number.whole(term.shift) }
+    angle = Line { slope: Number.whole(term.frequency), offset: term.phase.exact() }
+    shape = Shape { power: term.power, growth, angle, wave: term.wave }
+    signal.term(Number.whole(term.coefficient), shape)
+  }))
+}
+
+pub fn sample_value(terms: [SampleTerm], t: F64) -> F64 {
+  var total = 0.0
+  for term in terms {
+    phase = F64(term.phase.whole) + F64(term.phase.fortieths) * pi / 40.0
+    growth = (F64(term.rate) * t + F64(term.shift)).exp()
+    wave = wave_value(term.wave, F64(term.frequency) * t + phase)
+    total += F64(term.coefficient) * t.powi(term.power) * growth * wave
+  }
+
+  total
+}
+
+pub fn value_of(f: Signal, t: F64) -> F64 {
+  var total = 0.0
+  for term in f.terms {
+    shape = term.shape
+    growth = (float(shape.growth.slope) * t + float(shape.growth.offset)).exp()
+    wave = wave_value(shape.wave, float(shape.angle.slope) * t + float(shape.angle.offset))
+    total += float(term.coefficient) * t.powi(shape.power) * growth * wave
+  }
+
+  total
+}
+
+pub fn float(x: Number) -> F64 {
+  var top = 0.0
+  for surd in x.top() {
+    top += at_pi(surd.multiplier) * (surd.radicand.to_float() else panic("too large")).sqrt()
+  }
+
+  top / at_pi(x.bottom())
+}
+
+pub fn is_close(a: F64, b: F64) -> Bool { (a - b).abs() <= 1e-7 * (1.0 + a.abs()) }
+
+fn wave_value(wave: Wave, angle: F64) -> F64 { if wave is :cos { angle.cos() } else { angle.sin() } }
+
+fn at_pi(value: InPi) -> F64 {
+  var total = 0.0
+  for power, each in value.coefficients {
+    total += (each.numerator.divide_to_float(each.denominator) else panic("too large")) * pi.powi(power)
+  }
+
+  total
+}

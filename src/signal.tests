@@ -1,0 +1,38 @@
+import ./samples { Angle, SampleTerms, is_close, sample_value, signal_of, value_of }
+
+test "collecting and multiplying terms keeps their values" (f: SampleTerms, g: SampleTerms) {
+  expect is_close(value_of(signal_of(f), 0.7), sample_value(f, 0.7))
+
+  product = signal_of(f).mul(signal_of(g))
+  expect is_close(value_of(product, 0.7), sample_value(f, 0.7) * sample_value(g, 0.7))
+}
+
+test "a derivative is the slope of the graph" (f: SampleTerms) {
+  step = 1e-4
+  near = sample_value(f, 0.7 + step) - sample_value(f, 0.7 - step)
+  far = sample_value(f, 0.7 + 2.0 * step) - sample_value(f, 0.7 - 2.0 * step)
+  expect is_close(value_of(signal_of(f).derivative(), 0.7), (8.0 * near - far) / (12.0 * step))
+}
+
+test "advancing moves the graph" (f: SampleTerms) {
+  time = Number.pi().mul(Number.ratio(1, 3))
+  later = sample_value(f, 0.25 + samples.float(time))
+  expect is_close(value_of(signal_of(f).advanced(time), 0.25), later)
+}
+
+// The check on an answer relies on this, since it compares terms and not values.
+test "two routes to a value give the same terms" (f: SampleTerms, g: SampleTerms, at: Angle) {
+  time = at.exact()
+  a = signal_of(f)
+  b = signal_of(g)
+  expect a.mul(b).at(time) == a.at(time).mul(b.at(time))
+  expect a.advanced(time).at(Number.whole(0)) == a.at(time)
+  expect a.advanced(time).advanced(time.neg()) == a
+}
+
+test "sin^2 + cos^2 is 1" (at: Angle) {
+  angle = Line { slope: Number.whole(each(0, 1)), offset: at.exact() }
+  sin = term(Number.whole(1), Shape { angle, wave: :sin })
+  cos = term(Number.whole(1), Shape { angle, wave: :cos })
+  expect sin.mul(sin).add(cos.mul(cos)).to_number() == Number.whole(1)
+}
