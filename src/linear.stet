@@ -1,0 +1,160 @@
+// What the parts of an equation mean. It refuses whatever would make the equation nonlinear, or
+// give it a coefficient that isn't constant.
+import ./field { Field }
+import ./number { Number }
+import ./polynomial { Polynomial }
+import ./signal { Line, Shape, Signal }
+import ./square_root
+import ./switched { Switched }
+
+// Coefficient k of `derivatives` multiplies the unknown's kth derivative, and `known` is added.
+pub data Linear {
+  derivatives: Polynomial<Number> = polynomial.zero(),
+  known: Switched = switched.zero(),
+}
+
+// `at` is a byte offset in the text that's being read.
+pub data Mistake { at: Size, message: Text }
+
+// A name that begins with another comes before it, so that they can be tried in order.
+pub table Function | written: Str {
+  sinh             | "sinh"
+  cosh             | "cosh"
+  sin              | "sin"
+  cos              | "cos"
+  exp              | "exp"
+  sqrt             | "sqrt"
+  ramp             | "ramp"
+  step             | "step"
+  u                | "u"
+  h                | "H"
+}
+
+pub fn of_number(value: Number) -> Linear { of_signal(signal.constant(value)) }
+
+pub fn time() -> Linear { of_shape(Shape { power: 1 }) }
+
+pub fn euler() -> Linear { of_shape(Shape { growth: Line { offset: Number.whole(1) } }) }
+
+pub fn derivative(order: Size) -> Linear {
+  Linear { derivatives: polynomial.monomial(Number.whole(1), order) }
+}
+
+pub fn Linear.add(self, other: Linear) -> Linear {
+  Linear { derivatives: @derivatives.add(other.derivatives), known: @known.add(other.known) }
+}
+
+pub fn Linear.neg(self) -> Linear {
+  Linear { derivatives: @derivatives.neg(), known: @known.neg() }
+}
+
+pub fn Linear.mul(self, other: Linear, at: Size) -> Linear {
+  known = @known.mul(other.known)
+  if @is_known() and other.is_known() { return Linear { known } }
+  if not @is_known() and not other.is_known() {
+    fail Mistake {
+      at,
+      message: "the equation must be linear, but this multiplies the unknown by itself",
+    }
+  }
+
+  factor = (if @is_known() { @to_number() } else { other.to_number() }) else fail Mistake {
+    at,
+    message: "a coefficient must be a constant made of fractions, pi and square roots",
+  }
+
+  Linear { derivatives: @derivatives.add(other.derivatives).scale(factor), known }
+}
+
+pub fn Linear.reciprocal(self, at: Size) -> Linear {
+  if @to_signal() is some(value) {
+    if value.is_zero() { fail Mistake { at, message: "this divides by zero" } }
+    if value.terms is [only] and only.shape.power == 0 and only.shape.angle.is_zero() {
+      shape = Shape { growth: only.shape.growth.neg() }
+      return of_signal(signal.term(only.coefficient.inverse(), shape))
+    }
+  }
+
+  fail Mistake { at, message: "only a number or an exponential can be a divisor" }
+}
+
+pub fn Linear.pow(self, exponent: Linear, at: Size) -> Linear {
+  if not @is_known() {
+    fail Mistake { at, message: "the unknown can't have a power. Write derivatives with primes" }
+  }
+
+  whole = exponent.to_number()?.to_rational() else fail exponent_not_whole(at)
+  if whole.denominator.to_int() != 1 { fail exponent_not_whole(at) }
+
+  count = whole.abs().to_int() else fail exponent_too_large(at)
+  base = if whole.sign() < 0 { @reciprocal(at) } else { self }
+  var product = of_number(Number.whole(1))
+  for _ in 0..count { product = product.mul(base, at) }
+  product
+}
+
+pub fn Linear.to_number(self) -> Number? { (try @to_signal()).to_number() }
+
+pub fn Function.apply(self, argument: Linear, at: Size) -> Linear {
+  match self {
+    :sqrt => root_of(argument, at)
+    :sin => of_shape(Shape { angle: @line_in(argument, at), wave: :sin })
+    :cos => of_shape(Shape { angle: @line_in(argument, at), wave: :cos })
+    :exp => of_signal(exp(@line_in(argument, at)))
+    :sinh => hyperbolic(@line_in(argument, at), -1)
+    :cosh => hyperbolic(@line_in(argument, at), 1)
+    :step | :u | :h => unit_step(@line_in(argument, at), at)
+    :ramp => unit_step(@line_in(argument, at), at).mul(argument, at)
+  }
+}
+
+fn Function.line_in(self, argument: Linear, at: Size) -> Line {
+  argument.to_signal()?.to_line() else fail Mistake {
+    at,
+    message: "{@written} can only be taken of a multiple of t plus a number, such as 2t - 1",
+  }
+}
+
+// Returns (e^line + sign * e^-line)/2.
+fn hyperbolic(line: Line, sign: Int) -> Linear {
+  of_signal(exp(line).add(exp(line.neg()).scale(Number.whole(sign))).scale(Number.ratio(1, 2)))
+}
+
+pub fn exponent_too_large(at: Size) -> Mistake {
+  Mistake { at, message: "this exponent is too large" }
+}
+
+fn exponent_not_whole(at: Size) -> Mistake {
+  Mistake { at, message: "an exponent must be a whole number, unless its base is e" }
+}
+
+// The step is on where the line is positive. So u(1 - t) is on at first, and then switches off.
+fn unit_step(line: Line, at: Size) -> Linear {
+  if line.slope.is_zero() {
+    fail Mistake { at, message: "a switch must depend on t, as in u(t - 2)" }
+  }
+
+  one = Number.whole(1)
+  rising = Linear { known: switched.from(line.offset.neg().div(line.slope), signal.constant(one)) }
+  if line.slope.sign() > 0 { rising } else { of_number(one).add(rising.neg()) }
+}
+
+fn root_of(argument: Linear, at: Size) -> Linear {
+  if argument.to_number() is some(value) and square_root.of(value) is some(root) {
+    return of_number(root)
+  }
+
+  fail Mistake { at, message: "sqrt needs a fraction that isn't negative, as in sqrt(3/2)" }
+}
+
+fn Linear.is_known(self) -> Bool { @derivatives.is_zero() }
+
+fn Linear.to_signal(self) -> Signal? {
+  if @is_known() { @known.to_signal() } else { none }
+}
+
+fn exp(line: Line) -> Signal { signal.term(Number.whole(1), Shape { growth: line }) }
+
+fn of_shape(shape: Shape) -> Linear { of_signal(signal.term(Number.whole(1), shape)) }
+
+fn of_signal(value: Signal) -> Linear { Linear { known: switched.always(value) } }
