@@ -1,0 +1,150 @@
+// Reads one side of an equation, such as "y'' + 4y" or "3 sin(2t) u(t - pi)".
+import big { Integer }
+import scan { Scanner }
+import ./field { Field }
+import ./linear { Function, Linear, Mistake }
+import ./number { Number }
+import ./rational { Rational }
+
+const digits = ascii_set("0123456789")
+const letters = ascii_set_where(c => c is 'a'..='z' | 'A'..='Z')
+
+// `unknown` is the letter that stands for the function to be found.
+pub fn parse(edit input: Scanner, unknown: Str) -> Linear {
+  var total = parse_product(edit input, unknown)
+  loop {
+    if input.eat_token("+") {
+      total = total.add(parse_product(edit input, unknown))
+    } else if input.eat_token("-") {
+      total = total.add(parse_product(edit input, unknown).neg())
+    } else {
+      return total
+    }
+  }
+}
+
+// Factors that stand side by side are multiplied, so 1/2 t is half of t.
+fn parse_product(edit input: Scanner, unknown: Str) -> Linear {
+  var product = parse_factor(edit input, unknown)
+  loop {
+    _ = input.skip_to_token()
+    at = input.offset()
+    if input.eat("/") {
+      product = product.mul(parse_factor(edit input, unknown).reciprocal(at), at)
+    } else if input.eat("*") or is_factor_next(edit input) {
+      product = product.mul(parse_factor(edit input, unknown), at)
+    } else {
+      return product
+    }
+  }
+}
+
+fn is_factor_next(edit input: Scanner) -> Bool {
+  input.skip_to_token() is some(next) and (next == '(' or next.is_letter())
+}
+
+fn parse_factor(edit input: Scanner, unknown: Str) -> Linear {
+  max_depth 200
+
+  if input.eat_token("-") { return parse_factor(edit input, unknown).neg() }
+  if input.eat_token("+") { return parse_factor(edit input, unknown) }
+
+  base = parse_atom(edit input, unknown)
+  if not input.eat_token("^") { return base }
+
+  is_bracketed = input.skip_to_token() == '('
+  at = input.offset()
+  exponent = parse_factor(edit input, unknown)
+  if base != linear.euler() { return base.pow(exponent, at) }
+
+  // Read strictly, e^-2t is t/e^2, which is seldom what was meant.
+  if not is_bracketed and exponent.to_number() is not none and is_factor_next(edit input) {
+    fail Mistake { at, message: "put this exponent in brackets, as in e^(-2t)" }
+  }
+
+  Function.exp.apply(exponent, at)
+}
+
+fn parse_atom(edit input: Scanner, unknown: Str) -> Linear {
+  next = input.skip_to_token()
+  at = input.offset()
+  if next == '(' { return parse_bracketed(edit input, unknown) }
+  if next is some('0'..='9' | '.') { return linear.of_number(parse_decimal(edit input)) }
+
+  for function in Function.all {
+    if not input.eat(function.written) { continue }
+    if input.skip_to_token() != '(' {
+      fail Mistake {
+        at,
+        message: "{function.written} needs brackets, as in {function.written}(2t)",
+      }
+    }
+
+    return function.apply(parse_bracketed(edit input, unknown), at)
+  }
+
+  if input.eat("pi") { return linear.of_number(Number.pi()) }
+  if input.eat("t") { return linear.time() }
+  if input.eat("e") { return linear.euler() }
+  if input.eat(unknown) { return parse_derivative(edit input, unknown) }
+  if next is some(byte) and byte.is_letter() { fail unknown_name(edit input, unknown) }
+
+  fail Mistake { at, message: "expected a number, a name or a bracket" }
+}
+
+fn parse_bracketed(edit input: Scanner, unknown: Str) -> Linear {
+  _ = input.eat_token("(")
+  inside = parse(edit input, unknown)
+  if not input.eat_token(")") { fail Mistake { at: input.offset(), message: "expected )" } }
+
+  inside
+}
+
+// Reads what follows the unknown's letter: its primes, and perhaps "(t)".
+fn parse_derivative(edit input: Scanner, unknown: Str) -> Linear {
+  order = input.eat_while("'").size
+  at = input.offset()
+  if not input.eat("(t)") and input.peek_byte() == '(' {
+    fail Mistake { at, message: "in the equation, {unknown} can only be taken at the time t" }
+  }
+
+  linear.derivative(order)
+}
+
+// Reads a number such as 12, 0.25 or 4.7e-6, exactly.
+fn parse_decimal(edit input: Scanner) -> Number {
+  at = input.offset()
+  whole = input.eat_while(digits)
+  fraction = if input.eat(".") { input.eat_while(digits) } else { "" }
+  written = whole + fraction
+  value = Integer.parse_decimal(written, written.size)
+    else fail Mistake { at, message: "expected a digit" }
+
+  var scale = Rational.whole(1), ahead = input
+  if ahead.eat("e") or ahead.eat("E") {
+    is_negative = not ahead.eat("+") and ahead.eat("-")
+    exponent = ahead.eat_while(digits)
+    if not exponent.is_empty() {
+      places = exponent.to_int() else fail linear.exponent_too_large(at)
+      scale = power_of_ten(Size.of(places) else fail linear.exponent_too_large(at))
+      if is_negative { scale = scale.inverse() }
+      input = ahead
+    }
+  }
+
+  Number.of(Rational.of_integer(value).mul(scale).div(power_of_ten(fraction.size)))
+}
+
+fn power_of_ten(places: Size) -> Rational { Rational.of_integer(Integer.from_int(10).pow(places)) }
+
+fn unknown_name(edit input: Scanner, unknown: Str) -> Mistake {
+  before = input.text_since(0)
+  var at = before.size
+  while at > 0 and letters.has(before[at - 1]) { at -= 1 }
+  _ = input.eat_while(letters)
+  names = Function.all.map(function => function.written).join(", ")
+  Mistake {
+    at,
+    message: "\"{input.text_since(at)}\" isn't known. Use numbers, and {unknown}, t, e, pi, {names}",
+  }
+}

@@ -1,0 +1,41 @@
+fn read(text: Str) -> Linear {
+  var input = scan.new(text)
+  value = parse(edit input, "y")
+  input.expect_end()
+  value
+}
+
+test "operators bind as they do on paper" {
+  expect read("1 - 2 - 3*4^2/8").to_number() == Number.whole(-7)
+  expect read("-2^2").to_number() == Number.whole(-4)
+  expect read("2^3^2").to_number() == Number.whole(512)
+  expect read("1/2 t") == read("t/2")
+  expect read("2te^-t sin(pit)") == read("2*t*exp(-t)*sin(pi*t)")
+  expect read("3(y'' + y(t))") == read("3y''(t) + 3y")
+}
+
+test "decimals are exact" {
+  expect read("0.1 + .2").to_number() == Number.ratio(3, 10)
+  expect read("4.7e-6").to_number() == Number.ratio(47, 10_000_000)
+  expect read("2E+3").to_number() == Number.whole(2000)
+  expect read("2e^3") == read("2 exp(3)")
+}
+
+test "there are several ways to write a switch" {
+  expect read("H(2t - 2)") == read("step(t - 1)")
+  expect read("ramp(t - 1)") == read("(t - 1) u(t - 1)")
+  expect read("u(t) + u(t + 1)") == read("2")
+}
+
+test "a mistake is located" {
+  expect read("1 + e^-2t") fails Mistake { at: 6, .. }
+  expect read("1 + sin 2t") fails Mistake { at: 4, .. }
+  expect read("1 + (2") fails Mistake { at: 6, message: "expected )" }
+  expect read("1 + ") fails Mistake { at: 4, .. }
+  expect read("y(t - 1)") fails Mistake { at: 1, .. }
+  expect read("2 tan(t)") fails Mistake { at: 2, .. }
+  expect read("t^0.5") fails Mistake { at: 2, .. }
+  expect read("sin(t^2)") fails Mistake { at: 0, .. }
+  expect read("1e99999999999999999999") fails Mistake { at: 0, .. }
+  expect read("(".repeat(5000)) fails TooDeep {}
+}
