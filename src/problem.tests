@@ -1,0 +1,43 @@
+fn complaint(equation: Str, conditions: Str) -> Text {
+  _ = parse(equation, [conditions]) catch invalid { return invalid.message }
+  "accepted"
+}
+
+test "terms may be on either side, and starting values in any order" {
+  problem = parse("sin(t) - 4x = x''", ["x'(0) = 1/2", "x(0)=-1"])
+  expect problem == parse("x\u{2033} + 4x = sin(t)", ["x(0) = −1, x′(0) = 0.5"])
+  expect problem.unknown == "x"
+  expect problem.characteristic.coefficients == [Number.whole(4), Number.whole(0), Number.whole(1)]
+  expect problem.starting_values == [Number.whole(-1), Number.ratio(1, 2)]
+}
+
+test "each starting value is needed just once" {
+  expect complaint("y'' = 1", "y(0) = 0") == "the starting value y'(0) is missing"
+  expect complaint("y' = 1", "y(0) = 0, y(0) = 0") == "y(0) is given twice"
+  expect complaint("y' = 1", "y(0) = 0, y'(0) = 0")
+    == "y'(0) can't be chosen in an equation of order 1"
+  expect complaint("y' = 1", "y(1) = 0") == "a starting value must be at the time 0"
+  expect complaint("y' = 1", "x(0) = 0") == "expected a starting value, such as y(0) = 1"
+  expect complaint("y' = 1", "y(0) = t").starts_with("a starting value must be a constant")
+}
+
+test "what isn't a differential equation is refused" {
+  expect complaint("y = 1", "").starts_with("the equation has no derivative")
+  expect complaint("y' + y = y'", "").starts_with("the derivatives cancel")
+  expect complaint("y' + y", "") == "expected = or an operator"
+  expect complaint("y' = 1 = 2", "") == "expected an operator or the end"
+  expect complaint("u' = 1", "").starts_with("u has another meaning")
+  expect complaint("é' = 1", "") == "a prime must follow the unknown's letter"
+}
+
+test "damaged text is read or refused, with a place that's inside it" (position: u8, new: Char?) {
+  var chars = "2y'' + y/3 = t^2 e^(-t) sin(pi t) u(t - 1.5) + sqrt(2)".char_list()
+  at = Int(position) % chars.size
+  if new is some(char) { chars[at] = char } else { chars.truncate(at) }
+
+  var text = ""
+  for char in chars { text.push_char(char) }
+  _ = parse(text, ["y(0) = 0, y'(0) = 0"]) catch invalid {
+    if invalid.place is some(place) { expect place.text.slice(0, place.at) is not none }
+  }
+}
