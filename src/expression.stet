@@ -121,7 +121,7 @@ fn parse_decimal(edit input: Scanner) -> Number {
     else fail Mistake { at, message: "expected a digit" }
 
   var scale = Rational.whole(1), ahead = input
-  if ahead.eat("e") or ahead.eat("E") {
+  if ahead.eat("e") {
     is_negative = not ahead.eat("+") and ahead.eat("-")
     exponent = ahead.eat_while(digits)
     if not exponent.is_empty() {

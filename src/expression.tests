@@ -17,7 +17,7 @@ test "operators bind as they do on paper" {
 test "decimals are exact" {
   expect read("0.1 + .2").to_number() == Number.ratio(3, 10)
   expect read("4.7e-6").to_number() == Number.ratio(47, 10_000_000)
-  expect read("2E+3").to_number() == Number.whole(2000)
+  expect read("2e+3").to_number() == Number.whole(2000)
   expect read("2e^3") == read("2 exp(3)")
 }
 

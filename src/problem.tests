@@ -41,3 +41,7 @@ test "damaged text is read or refused, with a place that's inside it" (position:
     if invalid.place is some(place) { expect place.text.slice(0, place.at) is not none }
   }
 }
+
+test "an unknown called E isn't read as a power of ten" {
+  expect parse("E' + 2E+3 = 0", ["E(0) = 0"]) == parse("E' + 2*E = -3", ["E(0) = 0"])
+}
