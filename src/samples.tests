@@ -2,6 +2,7 @@
 import math { pi }
 import ./field { Field }
 import ./number { InPi, Number }
+import ./problem
 import ./signal { Line, Shape, Signal, Wave }
 
 pub type Small = Int where -2 <= it <= 2
@@ -79,4 +80,9 @@ fn at_pi(value: InPi) -> F64 {
   }
 
   total
+}
+
+// Reads a formula in t that has no switches.
+pub fn formula(text: Str) -> Signal {
+  problem.parse("y' = {text}", ["y(0) = 0"]).input.to_signal() else panic("it has a switch")
 }
