@@ -22,8 +22,12 @@ pub type Number { surds: List<Surd>, denominator: InPi }
 pub Number is Equal {
   fn equals(self, other: Number) -> Bool {
     if @surds.size != other.surds.size or @denominator != other.denominator { return false }
+    if @surds == other.surds { return true }
+    if not @has_square_roots() { return false }
 
-    @surds == other.surds or (@has_square_roots() and @sub(other).is_zero())
+    @surds.all(mine => {
+      other.surds.any(theirs => theirs.in_terms_of(mine.radicand) == mine.multiplier)
+    })
   }
 }
 
@@ -56,7 +60,7 @@ pub Number is Field {
     if other.is_zero() { return self }
 
     if @denominator == other.denominator {
-      return in_lowest_terms(sum(@surds, other.surds), @denominator)
+      return in_lowest_terms(sum(@surds, other.surds), copy @denominator)
     }
 
     common = @denominator.gcd(other.denominator)
@@ -176,12 +180,12 @@ fn Surd.mul(self, other: Surd) -> Surd {
 }
 
 // Adds a surd to a sum, and merges it with a like one.
-fn collect(edit surds: List<Surd>, surd: Surd) {
-  if surd.multiplier.is_zero() { return }
+fn collect(edit surds: List<Surd>, take added: Surd) {
+  if added.multiplier.is_zero() { return }
 
-  if not surd.is_plain() and whole_sqrt(surd.radicand) is some(root) {
-    multiplier = surd.multiplier.scale(Rational.of_integer(root))
-    return collect(edit surds, Surd { multiplier, radicand: integer(1) })
+  var surd = take added
+  if not surd.is_plain() and surd.in_terms_of(integer(1)) is some(multiplier) {
+    surd = Surd { multiplier, radicand: integer(1) }
   }
 
   for at in 0..surds.size {

@@ -69,7 +69,7 @@ pub fn Polynomial.pow(self, exponent: Size) -> Polynomial<T> {
 pub fn Polynomial.div_rem(self, divisor: Polynomial<T>) -> (Polynomial<T>, Polynomial<T>) {
   require not divisor.is_zero()
 
-  if @degree() < divisor.degree() { return (zero<T>(), self) }
+  if @degree() < divisor.degree() { return (zero<T>(), copy self) }
 
   reciprocal = divisor.leading().inverse()
   var remainder = copy @coefficients

@@ -1,9 +1,12 @@
-// Small generated signals, and their values in floating point, which owe nothing to the exact code.
+// Small generated signals and problems, and values in floating point that owe nothing to the exact
+// code.
 import math { pi }
 import ./field { Field }
 import ./number { InPi, Number }
-import ./problem
+import ./polynomial
+import ./problem { Problem }
 import ./signal { Line, Shape, Signal, Wave }
+import ./switched
 
 pub type Small = Int where -2 <= it <= 2
 pub type Power = Int where 0 <= it <= 2
@@ -85,4 +88,35 @@ fn at_pi(value: InPi) -> F64 {
 // Reads a formula in t that has no switches.
 pub fn formula(text: Str) -> Signal {
   problem.parse("y' = {text}", ["y(0) = 0"]).input.to_signal() else panic("it has a switch")
+}
+
+// Stands for y' + constant * y, or for y'' + middle * y' + constant * y.
+pub data SampleFactor { constant: Small, middle: Small? }
+
+pub type SampleFactors = List<SampleFactor> where 1 <= it.size <= 2
+
+// The term switches on at halves/2, or at that many halves of pi.
+pub data SamplePiece { term: SampleTerm, halves: Power, is_in_pi: Bool }
+
+pub type SamplePieces = List<SamplePiece> where it.size <= 2
+
+pub data SampleProblem { factors: SampleFactors, pieces: SamplePieces, starting_values: [Small; 4] }
+
+pub fn SampleProblem.exact(self) -> Problem {
+  var characteristic = polynomial.constant(Number.whole(2))
+  for factor in @factors {
+    var coefficients: List<Int> = [factor.constant]
+    if factor.middle is some(middle) { coefficients.push(middle) }
+    coefficients.push(1)
+    characteristic = characteristic.mul(polynomial.of(coefficients.map(n => Number.whole(n))))
+  }
+
+  var input = switched.zero()
+  for piece in @pieces {
+    unit = if piece.is_in_pi { Number.pi() } else { Number.whole(1) }
+    input = input.add(switched.from(unit.mul(Number.ratio(piece.halves, 2)), signal_of([piece.term])))
+  }
+
+  starting_values = @starting_values[..characteristic.degree()].map(n => Number.whole(n))
+  Problem { unknown: "y", characteristic, input, starting_values }
 }

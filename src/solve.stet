@@ -1,0 +1,99 @@
+// Solves a problem, and keeps each step for the report.
+import ./check
+import ./field { Field }
+import ./fractions { Fraction }
+import ./number { Number }
+import ./polynomial
+import ./problem { Problem }
+import ./ratio { Ratio }
+import ./roots { Factorization, InS }
+import ./signal { Shape, Signal }
+import ./switched
+import ./transform { Drive }
+
+// The transformed equation is characteristic * Y(s) - starting_terms = the input's transform.
+pub data Working {
+  starting_terms: InS,
+  roots: Factorization,
+  drives: List<Drive>,
+  parts: List<Part>,
+  outcome: Outcome,
+}
+
+// Y(s) is the sum of e^(-delay s) * weight * ratio over its parts. No part is zero.
+pub data Part { delay: Number, weight: Shape, ratio: Ratio }
+
+// `unsplit` holds the factor of a denominator that couldn't be split.
+pub type Outcome = solved(Answer) | unsplit(InS)
+
+// There's an inverse for each part, and a formula in t for each stretch of the input.
+pub data Answer { inverses: List<Inverse>, formulas: List<Signal> }
+
+// `response` is the function whose transform is the part's ratio.
+pub data Inverse { fractions: List<Fraction>, response: Signal }
+
+pub fn solve(problem: Problem) -> Working {
+  // No answer is given unless it passes the check.
+  claim if result.outcome is :solved(answer) { check.is_answer(problem, answer.formulas) }
+
+  // There's an answer just when every denominator was split.
+  claim (result.outcome is :solved(_)) == result.parts.all(part => part.ratio.is_split())
+
+  var starting_terms: InS = polynomial.zero()
+  for order, coefficient in problem.characteristic.coefficients {
+    terms = transform.starting_terms(problem.starting_values, order)
+    starting_terms = starting_terms.add(terms.scale(coefficient))
+  }
+
+  system = roots.factorize(problem.characteristic)
+  drives = problem.input.pieces.flat_map(piece => transform.drives_of(piece))
+  reciprocal = problem.characteristic.leading().inverse()
+  parts = right_side(starting_terms, drives)
+    .map(part => Part { ..part, ratio: part.ratio.scale(reciprocal).divide(system) })
+
+  outcome = match parts.first_where(part => not part.ratio.is_split()) {
+    some(stuck) => Outcome.unsplit(stuck.ratio.denominator.unsplit)
+    none => Outcome.solved(convert_back(problem, parts))
+  }
+
+  Working { starting_terms, roots: system, drives, parts, outcome }
+}
+
+// Returns the parts of characteristic * Y(s). The starting values join the part that has no delay
+// and no weight.
+fn right_side(starting_terms: InS, drives: [Drive]) -> List<Part> {
+  var parts = drives.map(drive => {
+    Part { delay: drive.delay, weight: drive.weight, ratio: transform.of_signal(drive.g) }
+  })
+
+  if starting_terms.is_zero() { return parts }
+
+  start = ratio.of(starting_terms)
+  if edit parts.first_where(part => part.is_plain()) is some(plain) {
+    plain.ratio = plain.ratio.add(start)
+  } else {
+    parts.insert(0, Part { delay: Number.whole(0), weight: Shape {}, ratio: start })
+  }
+
+  parts
+}
+
+pub fn Part.is_plain(self) -> Bool { @delay.is_zero() and @weight == Shape {} }
+
+fn convert_back(problem: Problem, parts: [Part]) -> Answer {
+  claim check.is_answer(problem, result.formulas)
+
+  var inverses = List<Inverse>(), total = switched.zero()
+  for part in parts {
+    split = fractions.split(part.ratio)
+    response = signal.sum(split.map(fraction => fraction.in_time()))
+    delayed = response.advanced(part.delay.neg()).mul(signal.term(Number.whole(1), part.weight))
+    total = total.add(switched.from(part.delay, delayed))
+    inverses.push(Inverse { fractions: split, response })
+  }
+
+  formulas = problem.input.stretches().map(stretch => total.formula_from(stretch.start))
+  if not check.is_answer(problem, formulas) { panic("the answer failed its check") }
+
+  Answer { inverses, formulas }
+}
