@@ -122,6 +122,30 @@ pub fn Signal.at(self, time: Number) -> Signal {
   value
 }
 
+// Returns the terms that die away as time goes on, and those that don't. A falling exponential wins
+// over any power of t.
+pub fn Signal.fading_and_lasting(self) -> (Signal, Signal) {
+  claim every term in result.0.terms { term.shape.growth.slope.sign() < 0 }
+  claim every term in result.1.terms { term.shape.growth.slope.sign() >= 0 }
+
+  // No term is lost, changed or counted twice.
+  claim is_permutation(result.0.terms + result.1.terms, @terms)
+
+  var fading = List<Term>(), lasting = List<Term>()
+  for term in @terms {
+    if term.shape.growth.slope.sign() < 0 { fading.push(term) } else { lasting.push(term) }
+  }
+
+  (Signal { terms: fading }, Signal { terms: lasting })
+}
+
+pub fn Signal.is_unbounded(self) -> Bool {
+  @terms.any(term => {
+    direction = term.shape.growth.slope.sign()
+    direction > 0 or (direction == 0 and term.shape.power > 0)
+  })
+}
+
 pub fn Signal.to_line(self) -> Line? {
   var line = Line {}
   for term in @terms {

@@ -36,3 +36,13 @@ test "sin^2 + cos^2 is 1" (at: Angle) {
   cos = term(Number.whole(1), Shape { angle, wave: :cos })
   expect sin.mul(sin).add(cos.mul(cos)).to_number() == Number.whole(1)
 }
+
+test "a term fades just when its rate is negative, however slightly" {
+  fading = samples.formula("t^9 e^(-1e-40 t) + e^(5 + (3 - pi) t) sin(t)")
+  lasting = samples.formula("e^(-5) + cos(t) + e^((22/7 - pi) t)")
+  expect fading.add(lasting).fading_and_lasting() == (fading, lasting)
+  expect zero().fading_and_lasting() == (zero(), zero())
+}
+
+expect samples.formula("t sin(t)").is_unbounded() and samples.formula("e^t").is_unbounded()
+expect not samples.formula("1 + cos(t) + t e^-t").is_unbounded()
