@@ -1,0 +1,52 @@
+import ./field { Field }
+import ./number { Number }
+import ./problem
+import ./samples { SampleProblem }
+import ./signal { Shape }
+import ./solve
+import ./switched
+
+fn count(equation: Str) -> Int {
+  spring = problem.parse(equation, ["y(0) = 0, y'(0) = 0"])
+  exponents(spring.characteristic, spring.input.formula_from(Number.whole(0))).size
+}
+
+test "an exact match is resonance" {
+  expect count("y'' + 4y = sin(2t) + t cos(2t + 1)") == 1
+  expect count("y'' + 2y = sin(sqrt(2) t)") == 1
+  expect count("y'' + 2y' + 5y = e^-t cos(2t)") == 1
+  expect count("y'' + 4y = sin(t)^2") == 1
+  expect count("y'' - y = cosh(t)") == 2
+  expect count("y'' = 1") == 1
+}
+
+test "a near miss isn't" {
+  expect count("y'' + 4y = sin(2.000000000000000000001t)") == 0
+  expect count("y'' + 2y = sin(1.4142135623730951t)") == 0
+  expect count("y'' + pi^2 y = sin(3.141592653589793t)") == 0
+  expect count("y'' + 1e-30 y' + 4y = sin(2t)") == 0
+  expect count("y'' + 2y' + 5y = cos(2t) + e^-t") == 0
+}
+
+test "nor is a term that cancels, or that isn't on yet" {
+  expect count("y'' + y = sin(t) + sin(t + 2pi/3) + sin(t + 4pi/3)") == 0
+  expect count("y'' + y = sin(t) u(t - 1)") == 0
+}
+
+// This judges resonance by what it does, and not by looking at the roots.
+test "resonance is reported just when the response outgrows the input" (sample: SampleProblem) {
+  for piece in sample.pieces {
+    input = samples.signal_of([piece.term])
+    [first, ..] = input.terms else continue
+    exponent = transform.exponent_of(first.shape)
+    driven = problem.Problem { ..sample.exact(), input: switched.always(input) }
+    :solved(answer) = solve.solve(driven).outcome else panic("it should split")
+
+    outgrows = answer.formulas[0].terms.any(term => {
+      transform.exponent_of(term.shape) == exponent and term.shape.power > first.shape.power
+    })
+
+    expected: List<Exponent> = if outgrows { [exponent] } else { [] }
+    expect exponents(driven.characteristic, input) == expected
+  }
+}
