@@ -79,7 +79,7 @@ pub fn of_number(value: Number) -> Text { sum(number_terms(value)) }
 
 // Leaves the brackets off a number such as 1 + pi.
 pub fn number_terms(value: Number) -> List<Summand> {
-  is_whole = value.bottom().degree() == 0 and common_denominator(value).to_int() == 1
+  is_whole = value.bottom().degree() == 0 and common_denominator([value]).is_one()
   if is_whole { monomials(value.top()).map(each => each.summand()) } else { quotient(value, []) }
 }
 
@@ -123,7 +123,7 @@ data Written { is_negative: Bool, top: List<Text>, bottom: List<Text> }
 
 fn Written.new(value: Number) -> Written {
   below = number.of_polynomial(value.bottom())
-  multiplier = Number.of(Rational.of_integer(common_denominator(value))).mul(below.abs())
+  multiplier = common_denominator([value]).mul(below.abs())
   Written {
     is_negative: value.sign() < 0,
     top: whole_factors(value.abs().mul(multiplier)),
@@ -142,14 +142,15 @@ fn Written.around(self, above: [Text], below: [Text]) -> Summand {
   Summand { is_negative: @is_negative, text }
 }
 
-fn common_denominator(value: Number) -> Integer {
+// Returns the least whole number that clears every fraction from these numbers' coefficients.
+pub fn common_denominator(values: [Number]) -> Number {
   var common = Integer.from_int(1)
-  for each in value.top().flat_map(surd => surd.multiplier.coefficients)
-      + value.bottom().coefficients {
-    common = rational.lcm(common, each.denominator)
+  for value in values {
+    above = value.top().flat_map(surd => surd.multiplier.coefficients)
+    for each in above + value.bottom().coefficients { common = rational.lcm(common, each.denominator) }
   }
 
-  common
+  Number.of(Rational.of_integer(common))
 }
 
 // Takes a positive number that has no fraction in it.

@@ -1,0 +1,18 @@
+import ./polynomial
+
+fn from(coefficients: [Int]) -> InS { polynomial.of(coefficients.map(each => Number.whole(each))) }
+
+fn halved(numerator: [Int], denominator: [Int]) -> Text {
+  whole = Ratio { numerator: from(numerator), denominator: roots.factorize(from(denominator)) }
+  notation.sum(of_ratio(whole.scale(Number.ratio(1, 2))))
+}
+
+expect of_polynomial(from([-1, 0, 3, -1])) == "-s^3 + 3s^2 - 1"
+expect halved([2], [0, 0, 1]) == "1/s^2"
+expect halved([0, -3], [5, 2, 1]) == "-3s/(2((s + 1)^2 + 4))"
+expect halved([-2, -1], [0, -1, 1]) == "-(s + 2)/(2s (s - 1))"
+expect halved([2], [0, 1, 1, 0, 1]) == "1/(s (s^3 + s + 1))"
+expect delay_factors(Shape {}, Number.pi().mul(Number.ratio(1, 2))) == ["e^(-pi s/2)"]
+
+expect of_exponent(Exponent { rate: Number.whole(-1), frequency: Number.whole(2) }, "i")
+  == "-1 ± 2i"
