@@ -30,14 +30,6 @@ pub fn grouped(summands: [Summand]) -> Text {
   if summands is [only] and not only.is_negative { only.text } else { "({sum(summands)})" }
 }
 
-// Writes factors times a sum.
-pub fn times_sum(factors: [Text], summands: [Summand]) -> List<Summand> {
-  if factors.is_empty() or summands.is_empty() { return summands }
-  if summands is [only] and only.text == "1" { return [Summand { ..only, text: product(factors) }] }
-
-  [plus("{product(factors)} ({sum(summands)})")]
-}
-
 // Writes 2t and 2(t - 1) with no gap, but 2 sin(t) with one.
 pub fn product(factors: [Text]) -> Text {
   if factors.is_empty() { return "1" }
@@ -86,6 +78,16 @@ pub fn number_terms(value: Number) -> List<Summand> {
 // Writes f(t - delay), where the signal is f(t).
 pub fn terms(f: Signal, delay: Number = Number.whole(0)) -> List<Summand> {
   f.terms.flat_map(term => multiple(term.coefficient, shape_factors(term.shape, delay)))
+}
+
+// Writes the factors times f(t - delay).
+pub fn times_signal(factors: [Text], f: Signal, delay: Number = Number.whole(0)) -> List<Summand> {
+  if factors.is_empty() or f.is_zero() { return terms(f, delay) }
+  if f.terms is [only] {
+    return multiple(only.coefficient, factors + shape_factors(only.shape, delay))
+  }
+
+  [plus("{product(factors)} ({sum(terms(f, delay))})")]
 }
 
 pub fn of_signal(f: Signal) -> Text { sum(terms(f)) }
@@ -147,7 +149,9 @@ pub fn common_denominator(values: [Number]) -> Number {
   var common = Integer.from_int(1)
   for value in values {
     above = value.top().flat_map(surd => surd.multiplier.coefficients)
-    for each in above + value.bottom().coefficients { common = rational.lcm(common, each.denominator) }
+    for each in above + value.bottom().coefficients {
+      common = rational.lcm(common, each.denominator)
+    }
   }
 
   Number.of(Rational.of_integer(common))

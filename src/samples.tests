@@ -74,12 +74,15 @@ pub fn float(x: Number) -> F64 {
 
 pub fn is_close(a: F64, b: F64) -> Bool { (a - b).abs() <= 1e-7 * (1.0 + a.abs()) }
 
-fn wave_value(wave: Wave, angle: F64) -> F64 { if wave is :cos { angle.cos() } else { angle.sin() } }
+fn wave_value(wave: Wave, angle: F64) -> F64 {
+  if wave is :cos { angle.cos() } else { angle.sin() }
+}
 
 fn at_pi(value: InPi) -> F64 {
   var total = 0.0
   for power, each in value.coefficients {
-    total += (each.numerator.divide_to_float(each.denominator) else panic("too large")) * pi.powi(power)
+    total += (each.numerator.divide_to_float(each.denominator) else panic("too large"))
+      * pi.powi(power)
   }
 
   total
@@ -114,7 +117,8 @@ pub fn SampleProblem.exact(self) -> Problem {
   var input = switched.zero()
   for piece in @pieces {
     unit = if piece.is_in_pi { Number.pi() } else { Number.whole(1) }
-    input = input.add(switched.from(unit.mul(Number.ratio(piece.halves, 2)), signal_of([piece.term])))
+    input =
+      input.add(switched.from(unit.mul(Number.ratio(piece.halves, 2)), signal_of([piece.term])))
   }
 
   starting_values = @starting_values[..characteristic.degree()].map(n => Number.whole(n))
