@@ -44,3 +44,30 @@ test "an equation may begin with a minus sign" with scenarios {
     expect run_command("--help").stdout.contains("usage")
   })
 }
+
+test "the constants of partial fractions are found, and each is converted back" with scenarios {
+  with_tool(() => {
+    working = laplace("y'' + 2y' + 5y = 5 - 5u(t - 1)", "y(0) = 0, y'(0) = 0").stdout
+    for line in [
+      "Y1(s) = A/s + B (s + 1)/((s + 1)^2 + 4) + C/((s + 1)^2 + 4)",
+      "5 = A ((s + 1)^2 + 4) + B (s + 1) s + C s",
+      "s^1: 2A + B + C = 0",
+      "A = 1, B = -1, C = -1",
+      "Y2(s) = -Y1(s)",
+      "L^-1\{-1/((s + 1)^2 + 4)} = -(1/2) e^(-t) sin(2t)",
+      "y1(t) = 1 - e^(-t) cos(2t) - (1/2) e^(-t) sin(2t)",
+    ] {
+      expect working.contains("  {line}\n")
+    }
+  })
+}
+
+test "a denominator that can't be split is reported, with no answer" with scenarios {
+  with_tool(() => {
+    result = laplace("y''' + y' + y = 1", "y(0) = 0, y'(0) = 0, y''(0) = 0")
+    expect result.exit_code == 1 and result.stderr == "laplace: can't split s^3 + s + 1 exactly\n"
+    expect result.stdout.contains("Y(s) = 1/(s (s^3 + s + 1))\n")
+    expect result.stdout.contains("No answer\n  The denominator has the factor s^3 + s + 1.\n")
+    expect not result.stdout.contains("y(t)")
+  })
+}
