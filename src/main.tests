@@ -71,3 +71,33 @@ test "a denominator that can't be split is reported, with no answer" with scenar
     expect not result.stdout.contains("y(t)")
   })
 }
+
+const step_working: [u8] = embed "../test/step.out"
+
+test "the whole working for a damped spring and a late step" with scenarios {
+  with_tool(() => {
+    expect laplace("y'' + 2y' + 2y = 2u(t - 1)", "y(0) = 1, y'(0) = 0")
+      == CommandResult { stdout: step_working.utf8_lossy() }
+  })
+}
+
+test "resonance is reported for just the stretch that has it" with scenarios {
+  with_tool(() => {
+    working = laplace("y'' + 4y = sin(2t) u(pi - t)", "y(0) = 0, y'(0) = 0").stdout
+    expect working.count("Resonance") == 1
+    expect working.contains("Resonance for 0 <= t < pi: the input's exponent ±2i is a root")
+    expect working.contains("For t >= pi:\n    y(t) = -(pi/4) cos(2t)\n")
+    expect working.contains("y keeps oscillating, and stays bounded.")
+  })
+}
+
+test "resonance may grow or fade" with scenarios {
+  with_tool(() => {
+    growing = laplace("i'' + i = cos(t)", "i(0) = 0, i'(0) = 0").stdout
+    expect growing.contains("exponent ±j") and growing.contains("i grows without bound.")
+
+    fading = laplace("y'' + 2y' + y = e^-t", "y(0) = 0, y'(0) = 0").stdout
+    expect fading.contains("a factor of t^2, but it still fades.")
+    expect fading.contains("fading:  (1/2) t^2 e^(-t)\n    lasting: 0\n")
+  })
+}

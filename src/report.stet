@@ -1,6 +1,8 @@
 // The worked solution that the command prints.
+import ./check
 import ./page { Page }
 import ./problem { Problem }
+import ./report_answer
 import ./report_inverse
 import ./report_transform
 import ./roots { InS }
@@ -8,16 +10,26 @@ import ./s_notation
 import ./solve { Working }
 
 pub fn write(problem: Problem, working: Working) -> Text {
+  // An answer is only written out if it has passed the check against this problem.
+  proved require if working.outcome is :solved(answer) { check.is_answer(problem, answer.formulas) }
+
   var out = Page(problem.unknown)
   report_transform.add_problem(edit out, problem)
   report_transform.add_derivatives(edit out, problem)
   report_transform.add_input(edit out, problem, working.drives)
   report_transform.add_solving(edit out, problem, working)
+  report_answer.add_resonance(edit out, problem)
   match working.outcome {
     :unsplit(factor) => add_refusal(edit out, factor)
-    :solved(answer) => if not working.parts.is_empty() {
-      report_inverse.add_fractions(edit out, working, answer)
-      report_inverse.add_inverses(edit out, working, answer)
+    :solved(answer) => {
+      if not working.parts.is_empty() {
+        report_inverse.add_fractions(edit out, working, answer)
+        report_inverse.add_inverses(edit out, working, answer)
+      }
+
+      report_answer.add_answer(edit out, problem, working, answer)
+      report_answer.add_fading_and_lasting(edit out, problem, answer)
+      report_answer.add_check(edit out, problem, answer)
     }
   }
 

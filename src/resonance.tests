@@ -2,7 +2,6 @@ import ./field { Field }
 import ./number { Number }
 import ./problem
 import ./samples { SampleProblem }
-import ./signal { Shape }
 import ./solve
 import ./switched
 

@@ -1,0 +1,110 @@
+// The answer, what it means, and its check.
+import ./check { Substitution }
+import ./field { Field }
+import ./notation { Summand, plus }
+import ./page { Page }
+import ./problem { Problem }
+import ./report_inverse { response_name }
+import ./report_transform
+import ./resonance
+import ./roots { Exponent }
+import ./s_notation
+import ./signal { Signal }
+import ./solve { Answer, Working }
+
+pub fn add_resonance(edit out: Page, problem: Problem) {
+  out.step("Look for resonance")
+  var is_found = false
+  for stretch in problem.input.stretches() {
+    input = problem.input.formula_from(stretch.start)
+    for exponent in resonance.exponents(problem.characteristic, input) {
+      is_found = true
+      written = s_notation.of_exponent(exponent, out.imaginary_unit())
+      out.line(
+        "Resonance for {page.range(stretch)}: the input's exponent {written} is a root of the system."
+      )
+      out.detail(effect(exponent, exponent.multiplicity_in(problem.characteristic)))
+    }
+  }
+
+  if not is_found {
+    out.line("None: no exponent of the input is a root of the system.")
+  }
+}
+
+fn effect(exponent: Exponent, multiplicity: Size) -> Text {
+  factor = notation.product(notation.power("t", multiplicity))
+  trend = if exponent.rate.sign() < 0 {
+    "but it still fades"
+  } else {
+    "and grows while that input is on"
+  }
+
+  "The response gains a factor of {factor}, {trend}."
+}
+
+pub fn add_answer(edit out: Page, problem: Problem, working: Working, answer: Answer) {
+  out.step("Answer")
+  var by_name = List<Summand>(), in_full = List<Summand>()
+  for at, part in working.parts {
+    factors = notation.shape_factors(part.weight) + notation.step(part.delay)
+    name = response_name(out, working, at, notation.sum(notation.time_since(part.delay)))
+    by_name.push(plus(notation.product(factors + [name])))
+    in_full.append(notation.times_signal(factors, answer.inverses[at].response, part.delay))
+  }
+
+  whole = "{problem.unknown}(t)"
+  if not report_transform.is_one_part(working) and not working.parts.is_empty() {
+    out.line("{whole} = {notation.sum(by_name)}")
+  }
+
+  out.line("{whole} = {notation.sum(in_full)}")
+  stretches = problem.input.stretches()
+  if stretches.size == 1 { return }
+
+  for at, stretch in stretches {
+    out.line("For {page.range(stretch)}:")
+    out.detail("{whole} = {notation.of_signal(answer.formulas[at])}")
+  }
+}
+
+pub fn add_fading_and_lasting(edit out: Page, problem: Problem, answer: Answer) {
+  out.step("Separate the fading part from the lasting one")
+  for at, stretch in problem.input.stretches() {
+    (fading, lasting) = answer.formulas[at].fading_and_lasting()
+    out.line("For {page.range(stretch)}:")
+    out.detail("fading:  {notation.of_signal(fading)}")
+    out.detail("lasting: {notation.of_signal(lasting)}")
+    if stretch.end is none {
+      out.line("In the long run, {problem.unknown} {outlook(lasting)}.")
+    }
+  }
+}
+
+fn outlook(lasting: Signal) -> Text {
+  if lasting.is_unbounded() { return "grows without bound" }
+  if lasting.derivative().is_zero() { return "settles at {notation.of_signal(lasting)}" }
+
+  "keeps oscillating, and stays bounded"
+}
+
+pub fn add_check(edit out: Page, problem: Problem, answer: Answer) {
+  proved require check.is_answer(problem, answer.formulas)
+
+  out.step("Check by differentiating")
+  for each in check.substitute(problem, answer.formulas) {
+    out.line("For {page.range(each.stretch)}:")
+    for order, derivative in each.derivatives {
+      out.detail("{out.derivative(order)} = {notation.of_signal(derivative)}")
+    }
+
+    left = report_transform.left_side(out, problem)
+    out.detail("{left} = {notation.of_signal(each.left_side)}, which is the input")
+
+    time = notation.of_number(each.stretch.start)
+    source = if each.stretch.start.is_zero() { "as given" } else { "as just before the switch" }
+    for order, value in each.values {
+      out.detail("{out.derivative(order)}({time}) = {notation.of_signal(value)}, {source}")
+    }
+  }
+}
