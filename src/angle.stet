@@ -38,7 +38,7 @@ pub fn exact_tangent(rest: Number) -> Number? {
 }
 
 // Returns r for an angle such as 1 + r pi.
-fn multiple_of_pi(angle: Number) -> Rational {
+pub fn multiple_of_pi(angle: Number) -> Rational {
   plain = angle.top().first_where(surd => surd.is_plain()) else return Rational.whole(0)
   plain.multiplier.div_rem(angle.bottom()).0.coefficient(1)
 }

@@ -101,3 +101,10 @@ test "resonance may grow or fade" with scenarios {
     expect fading.contains("fading:  (1/2) t^2 e^(-t)\n    lasting: 0\n")
   })
 }
+
+test "five steps a fifth of a period apart leave a spring at rest" with scenarios {
+  with_tool(() => {
+    steps = "1 + u(t - 2pi/5) + u(t - 4pi/5) + u(t - 6pi/5) + u(t - 8pi/5)"
+    expect laplace("y'' + y = {steps}", "y(0) = 0, y'(0) = 0").stdout.contains("y settles at 5.")
+  })
+}

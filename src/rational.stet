@@ -16,6 +16,16 @@ pub fn gcd(a: Integer, b: Integer) -> Integer { a.magnitude.gcd(b.magnitude).to_
 
 pub fn lcm(a: Integer, b: Integer) -> Integer { exact_quotient(a, gcd(a, b)).mul(b).abs() }
 
+pub fn is_prime(n: Int) -> Bool {
+  require n >= 2
+
+  for divisor in 2..=n.isqrt() {
+    if n % divisor == 0 { return false }
+  }
+
+  true
+}
+
 // Divides by a number that is known to be a factor.
 pub fn exact_quotient(n: Integer, factor: Integer) -> Integer {
   claim factor.value() != 0 and result.value() * factor.value() == n.value()

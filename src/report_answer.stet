@@ -1,4 +1,5 @@
 // The answer, what it means, and its check.
+import ./balance
 import ./check { Substitution }
 import ./field { Field }
 import ./notation { Summand, plus }
@@ -81,7 +82,8 @@ pub fn add_fading_and_lasting(edit out: Page, problem: Problem, answer: Answer) 
   }
 }
 
-fn outlook(lasting: Signal) -> Text {
+fn outlook(terms: Signal) -> Text {
+  lasting = balance.without_balanced(terms)
   if lasting.is_unbounded() { return "grows without bound" }
   if lasting.derivative().is_zero() { return "settles at {notation.of_signal(lasting)}" }
 

@@ -1,11 +1,13 @@
 // Finds where the input drives the system at one of its own exponents.
+import ./balance
 import ./roots { Exponent, InS }
 import ./signal { Signal, Term }
 import ./transform
 
 // Returns each exponent of the input that's a root of the characteristic polynomial.
 pub fn exponents(characteristic: InS, input: Signal) -> List<Exponent> {
-  var found = resonant_terms(characteristic, input).map(term => transform.exponent_of(term.shape))
+  present = balance.without_balanced(input)
+  var found = resonant_terms(characteristic, present).map(term => transform.exponent_of(term.shape))
 
   // Terms with the same exponent are next to each other in a signal.
   found.dedup()

@@ -70,7 +70,7 @@ fn first_estimates(values: [Integer], slopes: [Integer]) -> (List<Estimate>, Int
   var prime = 3
   loop {
     modulus = Integer.from_int(prime)
-    is_usable = is_prime(prime) and not reduced(values[values.size - 1], modulus).is_zero()
+    is_usable = rational.is_prime(prime) and not reduced(values[values.size - 1], modulus).is_zero()
     if is_usable and simple_roots(values, slopes, prime) is some(estimates) {
       return (estimates, modulus)
     }
@@ -134,12 +134,4 @@ fn reduced(n: Integer, modulus: Integer) -> Integer {
   half = modulus.shr(1)
   division = n.add(half).div_rem_floor(modulus) else panic("a modulus is never zero")
   division.remainder.sub(half)
-}
-
-fn is_prime(n: Int) -> Bool {
-  for divisor in 2..=n.isqrt() {
-    if n % divisor == 0 { return false }
-  }
-
-  true
 }
