@@ -1,0 +1,199 @@
+#!/usr/bin/env python3
+"""Reads the working that $PROGRAM prints, and tests every equation in it in floating point.
+
+This shares nothing with the program. It takes transforms by numerical integration, and compares
+the answer with a Runge-Kutta solution. An argument sets how many random problems to try.
+"""
+import cmath
+import math
+import os
+import random
+import re
+import subprocess
+import sys
+
+S = 4.0  # The transforms are compared at this s, which is above every growth rate that's used.
+SWITCHES = {"1/2": 0.5, "pi/5": math.pi / 5, "1": 1.0, "sqrt(2)": math.sqrt(2), "pi/2": math.pi / 2}
+EDGES = sorted({*SWITCHES.values(), *(n / 4 for n in range(65))})
+TIMES = [0.3, 0.6, 0.9, 1.2, 1.5, 1.9]  # One on each possible stretch.
+BUILT_IN = {
+    "sin": math.sin, "cos": math.cos, "sinh": math.sinh, "cosh": math.cosh, "sqrt": math.sqrt,
+    "u": lambda x: float(x >= 0), "ramp": lambda x: max(x, 0), "pi": math.pi, "e": math.e, "i": 1j,
+}
+TOKEN = re.compile(r"[\d.]+|sinh|cosh|sin|cos|sqrt|ramp|pi|y'+|[A-Zy]\d*|\S")
+
+
+def compiled(text):
+    """Turns the notation into Python, where y'' is y__ and products need their *."""
+    code, before = "", "("
+    for token in TOKEN.findall(text):
+        is_call = token == "(" and re.fullmatch(r"sinh?|cosh?|sqrt|ramp|u|F|[Yy]\d*'*", before)
+        if before not in "(+-*/^" and token not in ")+-*/^" and not is_call:
+            code += "*"
+        code += token.replace("^", "**").replace("'", "_")
+        before = token
+    return compile(code, text, "eval")
+
+
+def function(text, variable, names):
+    code = compiled(text)
+    return lambda x: eval(code, names, {variable: x})
+
+
+def laplace(f):
+    """Integrates by the five-point Gauss rule, between edges that include every switch."""
+    rule = [(0, 128 / 225)]
+    for sign in (1, -1):
+        node = math.sqrt(5 + sign * 2 * math.sqrt(10 / 7)) / 3
+        weight = (322 - sign * 13 * math.sqrt(70)) / 900
+        rule += [(node, weight), (-node, weight)]
+    total = 0
+    for a, b in zip(EDGES, EDGES[1:]):
+        for node, weight in rule:
+            t = (a + b + node * (b - a)) / 2
+            total += weight * (b - a) / 2 * f(t) * math.exp(-S * t)
+    return total
+
+
+def runge_kutta(coefficients, force, start):
+    """Returns y and all its derivatives at each of TIMES and at each switch."""
+    def slope(t, y):
+        return y[1:] + [(force(t) - sum(c * v for c, v in zip(coefficients, y))) / coefficients[-1]]
+
+    def moved(y, k, h):
+        return [v + h * d for v, d in zip(y, k)]
+
+    states, y, now = {0: start}, start, 0
+    for stop in sorted([*TIMES, *SWITCHES.values()]):
+        h = (stop - now) / 200
+        for n in range(200):
+            t = now + n * h
+            k1 = slope(t + 1e-12, y)
+            k2 = slope(t + h / 2, moved(y, k1, h / 2))
+            k3 = slope(t + h / 2, moved(y, k2, h / 2))
+            k4 = slope(t + h - 1e-12, moved(y, k3, h))
+            y = moved(y, [a + 2 * b + 2 * c + d for a, b, c, d in zip(k1, k2, k3, k4)], h / 6)
+        states[stop], now = y + slope(stop, y)[-1:], stop
+    return states
+
+
+def expect_close(values, line):
+    for value in values:
+        assert cmath.isclose(value, values[0], rel_tol=2e-6, abs_tol=1e-8), f"{values} in: {line}"
+
+
+def check_problem(coefficients, source, start):
+    primed = ["y" + "'" * order for order in range(len(coefficients))]
+    equation = " + ".join(f"({c}) {y}" for c, y in zip(coefficients, primed)) + " = " + source
+    arguments = [equation] + [f"{y}(0) = {value}" for y, value in zip(primed, start)]
+    run = subprocess.run([os.environ["PROGRAM"], *arguments], capture_output=True, text=True)
+    try:
+        assert run.returncode == 0, run.stderr
+        check_working(run.stdout, [eval(compiled(str(c)), BUILT_IN) for c in coefficients], source, start)
+    except Exception:
+        print("failed for", arguments)
+        raise
+
+
+def check_working(working, coefficients, source, start):
+    names = dict(BUILT_IN)
+    force = function(source, "t", names)
+    states = runge_kutta(coefficients, force, start)
+    at_zero = {"y" + "_" * k: lambda _, v=v: v for k, v in enumerate(start)}
+
+    # A name means what the last line that defines it says. Every other line has to agree.
+    for name, variable, text in re.findall(r"^  ([Yy]\d+|y)\(([st])\) = ([^=\n]+)", working, re.M):
+        names[name] = function(text, variable, names)
+    whole, transformed_force = laplace(names["y"]), laplace(force)
+    names.update(Y=lambda _: whole, F=lambda _: transformed_force)
+    for name in [name for name in names if re.fullmatch(r"y\d+", name)]:
+        expect_close([laplace(names[name]), names[name.upper()](S)], name)
+
+    def value(text, **local):
+        return eval(compiled(text), names, {"s": S, **local})
+
+    def transform_side(text):
+        if found := re.fullmatch(r"L\{y('*)\}", text):
+            order = len(found[1])
+            return S**order * whole - sum(S ** (order - 1 - k) * start[k] for k in range(order))
+        if found := re.fullmatch(r"L\{(.*)\}", text):
+            return laplace(function(found[1], "t", names))
+        return value(text, **at_zero)
+
+    lines = [line.strip() for line in working.splitlines()]
+    times, fading = TIMES, None
+    for at, line in enumerate(lines):
+        if re.match(r"\d\. |Problem", line):
+            section, times = line, TIMES
+        elif found := re.fullmatch(r"For (?:(.*) <= t < (.*)|t >= (.*)):", line):
+            times = [t for t in TIMES if value(found[1] or found[3]) <= t < value(found[2] or "99")]
+            assert times, line
+        elif line.startswith("Roots"):
+            count = 0
+            for root in line.split(": ")[1].split(", "):
+                root, _, repeats = root.rstrip().partition(" (multiplicity ")
+                count += int(repeats[:-1] or 1) * (2 if "±" in root else 1)
+                x = value(root.replace("±", "+"))
+                expect_close([0, sum(c * x**k for k, c in enumerate(coefficients))], line)
+            assert count == len(start), line
+        elif line.startswith("fading:"):
+            fading = line[7:]
+        elif line.startswith("lasting:"):
+            for t in times:
+                expect_close([states[t][0], value(fading, t=t) + value(line[8:], t=t)], line)
+        elif found := re.fullmatch(r"y('*)\(([^t]*|sqrt\(2\))\) = (.*), as .*", line):
+            expect_close([states[value(found[2])][len(found[1])], value(found[3])], line)
+        elif " = " not in line or line.startswith("After"):
+            continue
+        elif section == "Problem" and "(0)" in line:
+            expect_close([0] + [value(each.replace("=", "-"), **at_zero) for each in line.split(", ")], line)
+        elif section == "Problem" or "Check" in section:
+            sides = line.removesuffix(", which is the input").split(" = ")
+            for t in times:
+                state = {"y" + "_" * k: v for k, v in enumerate(states[t])}
+                expect_close([value(side, t=t, **state) for side in sides], line)
+        elif found := re.fullmatch(r"L\^-1\{(.*)\} = (.*)", line):
+            expect_close([value(found[1]), laplace(function(found[2], "t", names))], line)
+        elif "(s)" in line or line.startswith("L{") or "partial" in section or "Solve" in section:
+            if lines[at + 1].startswith("Multiply"):
+                for constant in lines[lines.index("Solve:", at) + 1].split(", "):
+                    names[constant.split(" = ")[0]] = value(constant.split(" = ")[1])
+            if lines[at - 1] != "Solve:":
+                sides = re.sub(r"^s\^\d+: ", "", line).split(" = ")
+                expect_close([transform_side(side) for side in sides], line)
+        else:
+            for t in times:
+                known = [states[t][0]] if line.startswith("y(t)") else []
+                expect_close(known + [value(side, t=t) for side in line.split(" = ")], line)
+
+
+def random_problem(rng):
+    coefficients = [rng.choice([1, 1, 2, 0.5])]
+    for _ in range(rng.choice([1, 1, 2])):
+        factor = rng.choice([[rng.randint(-1, 2), 1], [rng.randint(-1, 5), rng.choice([0, 0, 1, 2, 3]), 1]])
+        coefficients = [
+            sum(c * factor[k - j] for j, c in enumerate(coefficients) if 0 <= k - j < len(factor))
+            for k in range(len(coefficients) + len(factor) - 1)
+        ]
+    choices = [
+        ["1", "3", "(-2)", "(1/2)"],
+        ["", "", "t", "t^2", "(t - 1)"],
+        ["", "", "e^(-t)", "e^(1 - 2t)", "cosh(t)"],
+        ["", "", "sin(t)", "cos(2t)", "sin(2t - 1)", "cos(pi t)", "sin(sqrt(2) t)", "cos(t + pi/8)"],
+        ["", "", "u(1 - t)", "ramp(t - 1/2)"] + [f"u(t - {time})" for time in SWITCHES],
+    ]
+    terms = [" ".join(rng.choice(each) for each in choices) for _ in range(rng.randint(1, 2))]
+    return coefficients, " + ".join(terms), [rng.randint(-1, 1) for _ in coefficients[1:]]
+
+
+check_problem([4, 0, 1], "3 sin(2t) u(pi/2 - t)", [1, 0])
+check_problem([2, 2, 1], "1 - 2u(t - 1/2) + 2u(t - 1)", [0, 0])
+check_problem([1, 0, 2, 0, 1], "t cos(t)", [0, 1, 0, 0])
+check_problem([1, 0, 0, 0, 1], "u(t - 1)", [1, 0, 0, 0])
+check_problem([1, 0, 3, 0, 1], "sin(t)", [0, 0, 0, 0])
+check_problem([1, "sqrt(2)", 1], "ramp(t - 1)", [0, 0])
+check_problem(["pi^2", 0, 1], "sin(pi t) u(t - 1/2)", [0, 1])
+check_problem([0, 1], "0", [0])
+generator = random.Random(1)
+for _ in range(int(sys.argv[1]) if sys.argv[1:] else 60):
+    check_problem(*random_problem(generator))
