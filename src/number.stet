@@ -63,10 +63,12 @@ pub Number is Field {
       return in_lowest_terms(sum(@surds, other.surds), copy @denominator)
     }
 
+    // Only a factor of both denominators can cancel.
     common = @denominator.gcd(other.denominator)
     mine = other.denominator.without(common)
     theirs = @denominator.without(common)
-    in_lowest_terms(sum(scaled(@surds, mine), scaled(other.surds, theirs)), @denominator.mul(mine))
+    total = in_lowest_terms(sum(scaled(@surds, mine), scaled(other.surds, theirs)), common)
+    Number { surds: total.surds, denominator: total.denominator.mul(mine).mul(theirs) }
   }
 
   fn neg(self) -> Number {
@@ -75,12 +77,23 @@ pub Number is Field {
   }
 
   fn mul(self, other: Number) -> Number {
+    if @is_zero() or other.is_zero() { return Number.whole(0) }
+
+    // Cancelling before multiplying keeps the polynomials in pi small, which is much faster.
+    first = in_lowest_terms(copy @surds, other.denominator)
+    second = in_lowest_terms(other.surds, copy @denominator)
     var surds = List<Surd>()
-    for left in @surds {
-      for right in other.surds { collect(edit surds, left.mul(right)) }
+    for left in first.surds {
+      for right in second.surds { collect(edit surds, left.mul(right)) }
     }
 
-    in_lowest_terms(surds, @denominator.mul(other.denominator))
+    // Square roots can make a new factor, as in (pi + sqrt(2)) (pi - sqrt(2)).
+    denominator = first.denominator.mul(second.denominator)
+    if @has_square_roots() and other.has_square_roots() {
+      return in_lowest_terms(surds, denominator)
+    }
+
+    Number { surds, denominator }
   }
 
   fn inverse(self) -> Number {

@@ -50,3 +50,10 @@ test "square roots are alike even if a square factor was never taken out" {
 expect root(2).mul(root(3)) == root(6)
 expect root(2) != root(3)
 expect Number.pi().inverse().to_rational() is none
+
+test "a product of square roots cancels against its denominator" {
+  above = Number.pi().add(root(2))
+  below = Number.pi().sub(root(2))
+  expect above.inverse().mul(above).is_one()
+  expect above.inverse().add(below.inverse()).mul(above.mul(below)) == Number.pi().times(2)
+}
