@@ -113,9 +113,7 @@ pub fn add_solving(edit out: Page, problem: Problem, working: Working) {
   left = [plus("{system} {whole}")].list() + s_notation.terms(working.starting_terms.neg())
   right = [plus(out.input())].list() + s_notation.terms(working.starting_terms)
   out.line("{notation.sum(left)} = {out.input()}")
-  out.line(
-    "{whole} = {notation.grouped(right)}/({s_notation.of_polynomial(problem.characteristic)})"
-  )
+  out.line("{whole} = {notation.grouped(right)}/{s_notation.as_divisor(problem.characteristic)}")
   add_roots(edit out, problem.characteristic, working)
 
   if not is_one_part(working) {
@@ -137,9 +135,8 @@ fn add_roots(edit out: Page, characteristic: InS, working: Working) {
   if working.roots.factors.is_empty() { return }
 
   expanded = s_notation.of_polynomial(characteristic)
-  factored =
-    notation.sum(notation.multiple(characteristic.leading(), s_notation.factors(working.roots)))
-  if factored != expanded and factored != "({expanded})" { out.line("{expanded} = {factored}") }
+  factored = s_notation.of_product(characteristic.leading(), working.roots)
+  if factored != expanded { out.line("{expanded} = {factored}") }
 
   listed = working.roots.factors.map(factor => {
     root = s_notation.of_exponent(factor.root, out.imaginary_unit())

@@ -18,6 +18,12 @@ pub fn terms(value: InS) -> List<Summand> {
 
 pub fn of_polynomial(value: InS) -> Text { notation.sum(terms(value)) }
 
+// Only a bare power of s can follow a slash without brackets.
+pub fn as_divisor(value: InS) -> Text {
+  is_bare = terms(value).size == 1 and value.leading().is_one()
+  if is_bare { of_polynomial(value) } else { "({of_polynomial(value)})" }
+}
+
 // Returns s, or something like (s + 1).
 pub fn shifted_s(root: Exponent) -> Text { notation.grouped(terms(root.shifted_s())) }
 
@@ -36,6 +42,16 @@ pub fn factors(product: Factorization) -> List<Text> {
   written.sort_by(factor => not factor.starts_with("s"))
   if product.unsplit.degree() > 0 { written.push(notation.grouped(terms(product.unsplit))) }
   written
+}
+
+// A factor that stands alone needs no brackets.
+pub fn of_product(leading: Number, product: Factorization) -> Text {
+  written = factors(product)
+  if leading.is_one() and written is [only] and only.ends_with(")") {
+    return only[1..only.size - 1]
+  }
+
+  notation.sum(notation.multiple(leading, written))
 }
 
 // Writes the factors in `before` times the ratio, as one fraction.

@@ -16,3 +16,7 @@ expect delay_factors(Shape {}, Number.pi().mul(Number.ratio(1, 2))) == ["e^(-pi 
 
 expect of_exponent(Exponent { rate: Number.whole(-1), frequency: Number.whole(2) }, "i")
   == "-1 ± 2i"
+
+expect as_divisor(from([0, 0, 1])) == "s^2" and as_divisor(from([0, 2])) == "(2s)"
+expect of_product(Number.whole(1), roots.factorize(from([2, 2, 1]))) == "(s + 1)^2 + 1"
+expect of_product(Number.whole(1), roots.factorize(from([1, 2, 1]))) == "(s + 1)^2"

@@ -15,7 +15,7 @@ Problem
 3. Solve for Y(s)
   (s^2 + 2s + 2) Y(s) - s - 2 = F(s)
   Y(s) = (F(s) + s + 2)/(s^2 + 2s + 2)
-  s^2 + 2s + 2 = ((s + 1)^2 + 1)
+  s^2 + 2s + 2 = (s + 1)^2 + 1
   Roots of the system: -1 ± i
   Y(s) = Y1(s) + e^(-s) Y2(s)
   Y1(s) = (s + 2)/((s + 1)^2 + 1)
