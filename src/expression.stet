@@ -73,6 +73,10 @@ fn parse_atom(edit input: Scanner, unknown: Str) -> Linear {
 
   for function in Function.all {
     if not input.eat(function.written) { continue }
+    if function.written.size == 1 and input.peek_byte() is some(byte) and byte.is_letter() {
+      fail unknown_name(edit input, unknown)
+    }
+
     if input.skip_to_token() != '(' {
       fail Mistake {
         at,

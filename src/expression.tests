@@ -39,3 +39,13 @@ test "a mistake is located" {
   expect read("1e99999999999999999999") fails Mistake { at: 0, .. }
   expect read("(".repeat(5000)) fails TooDeep {}
 }
+
+test "a word that isn't known is named in full" {
+  word = each("delta", "tan", "Heaviside", "unit")
+  _ = read("2 {word}(t - 1)") catch Mistake(mistake) {
+    expect mistake.at == 2 and mistake.message.starts_with("\"{word}\" isn't known")
+    return
+  }
+
+  panic("{word} was accepted")
+}
