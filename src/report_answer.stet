@@ -41,7 +41,7 @@ fn effect(exponent: Exponent, multiplicity: Size) -> Text {
     "and grows while that input is on"
   }
 
-  "The response gains a factor of {factor}, {trend}."
+  "That part of the response gains a factor of {factor}, {trend}."
 }
 
 pub fn add_answer(edit out: Page, problem: Problem, working: Working, answer: Answer) {
