@@ -1,0 +1,36 @@
+#!/bin/sh
+# Runs $PROGRAM on problems far larger than a lecture's. It exits with 0 only if the check passed.
+set -eu
+
+at_rest() {
+  primes=
+  for _ in $(seq "$1"); do
+    printf "y%s(0) = 0, " "$primes"
+    primes="$primes'"
+  done
+}
+
+# A square wave with 60 switches.
+input=1
+for k in $(seq 60); do input="$input + 2(-1)^$k u(t - $k)"; done
+"$PROGRAM" "y'' + y' + y = $input" "$(at_rest 2)" > out
+test "$(grep -c 'which is the input' out)" = 61
+
+# A Fourier series, of which only the seventh harmonic resonates.
+input=0
+for k in $(seq 30); do input="$input + sin(${k}t)/$k"; done
+"$PROGRAM" "y'' + 49y = $input" "$(at_rest 2)" > out
+test "$(grep -c Resonance out)" = 1
+grep -qF 'exponent ±7i' out
+
+# Eight harmonics of pi, whose constants are long fractions in pi.
+input=0
+for k in $(seq 8); do input="$input + sin(${k}pi t)/$k"; done
+"$PROGRAM" "y'' + y' + y = $input" "$(at_rest 2)" > out
+
+# High powers, a high order and long decimals.
+"$PROGRAM" "y'' + y = t^100 u(t - 1) + t^20 sin(t)" "$(at_rest 2)" > out
+"$PROGRAM" "y'''''''''''' - y = sin(t)" "$(at_rest 12)" > out
+"$PROGRAM" "1.23456789012345y'' + 9.87654321098765y' + 3.14159265358979y = u(t - 0.123456)" \
+  "$(at_rest 2)" > out
+grep -qF 'y settles at 100000000000000/314159265358979.' out
