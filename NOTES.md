@@ -21,3 +21,22 @@
 5. The fading and lasting parts add up to the answer. All of the first dies away, and none of the
    second does.
 6. Every line of the working is true as it's printed, so I can hand it to students.
+
+## Other rules
+
+- Every starting value has to be given, once, at t = 0. None is taken to be zero.
+- A step is on at the moment of its switch, so a stretch includes its start and not its end. A switch
+  at or before 0 has already happened, and one whose effects cancel makes no new stretch.
+- Resonance is judged on each stretch, from the input that's on there.
+- Every stretch is separated into fading and lasting terms, by how they'd behave if it went on. Only
+  the last stretch says what happens in the long run.
+- A factor that can't be split doesn't prevent an answer if it cancels.
+- Coefficients and starting values may have pi and square roots in them, but not e or sin(1).
+- Products and quotients go from left to right, so `1/2t` is half of t. `2e-3` is 0.002. `e^-2t` is
+  refused as ambiguous. Brackets and signs may be nested 200 deep.
+- The working begins with the problem as it was read: unknown on the left, highest derivative positive.
+- Sines and cosines of multiples of pi/12 are worked out, and others such as cos(pi/5) are left as they
+  are. So an answer can have terms that cancel unnoticed. Evenly spaced waves that cancel aren't
+  reported as resonance or oscillation, but a term that's zero only by an identity such as
+  4 cos(pi/5) = 1 + sqrt(5) is treated as present.
+- If the unknown is i, the imaginary unit is written j. The transform of a capital V is Vbar(s).
