@@ -30,10 +30,10 @@
 - Resonance is judged on each stretch, from the input that's on there.
 - Every stretch is separated into fading and lasting terms, by how they'd behave if it went on. Only
   the last stretch says what happens in the long run.
-- A factor that can't be split doesn't prevent an answer if it cancels.
+- A factor that can't be split doesn't prevent an answer if the whole of it cancels.
 - Coefficients and starting values may have pi and square roots in them, but not e or sin(1).
 - Products and quotients go from left to right, so `1/2t` is half of t. `2e-3` is 0.002. `e^-2t` is
-  refused as ambiguous. Brackets and signs may be nested 200 deep.
+  refused as ambiguous. Brackets and signs may be nested about 200 deep.
 - The working begins with the problem as it was read: unknown on the left, highest derivative positive.
 - Sines and cosines of multiples of pi/12 are worked out, and others such as cos(pi/5) are left as they
   are. So an answer can have terms that cancel unnoticed. Evenly spaced waves that cancel aren't

@@ -22,18 +22,15 @@ pub fn Ratio.add(self, other: Ratio) -> Ratio {
   of(left.add(right), factors)
 }
 
-// Divides by the product of these factors, and cancels whatever can be cancelled.
+// Divides by the product of these factors, and cancels those that divide the numerator.
 pub fn Ratio.divide(self, divisor: Factorization) -> Ratio {
   var factors = merge(@denominator.factors, divisor.factors, (a, b) => a + b)
   var numerator = copy @numerator, unsplit = @denominator.unsplit.mul(divisor.unsplit)
 
   // A factor that can't be split does no harm if it cancels.
-  common = unsplit.gcd(numerator)
-  if common.degree() > 0 {
-    numerator = numerator.without(common)
-    remaining = roots.factorize(unsplit.without(common))
-    factors = merge(factors, remaining.factors, (a, b) => a + b)
-    unsplit = remaining.unsplit
+  if numerator.checked_div(unsplit) is some(rest) {
+    numerator = rest
+    unsplit = polynomial.one()
   }
 
   for edit factor in factors {

@@ -37,3 +37,10 @@ test "a denominator that can't be split gets no answer, unless it cancels" {
 test "every system of linear and quadratic factors is solved" (sample: SampleProblem) {
   expect solve(sample.exact()).outcome is :solved(_)
 }
+
+test "a denominator that can't be split is refused promptly, however awkward the input" {
+  set_time_limit(5s)
+  equation = "y''' + 4y' + y/4 = pi cos(pi t/5 + 3pi/8) cos(2t + pi/24)"
+  stuck = problem.parse(equation, ["y(0) = 1, y'(0) = 1, y''(0) = 0"])
+  expect solve(stuck).outcome == :unsplit(stuck.characteristic)
+}
