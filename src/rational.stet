@@ -48,17 +48,29 @@ pub fn Rational.new(numerator: Integer, denominator: Integer) -> Rational {
 }
 
 pub fn Rational.of_integer(take n: Integer) -> Rational {
+  claim result.is_ratio((old n).value(), 1)
+
   Rational { numerator: n, denominator: Integer.from_int(1) }
 }
 
 pub fn Rational.ratio(numerator: Int, denominator: Int) -> Rational {
+  claim denominator != 0 and result.is_ratio(numerator, denominator)
+
   Rational(Integer.from_int(numerator), Integer.from_int(denominator))
 }
 
 pub Rational is Field {
-  fn whole(n: Int) -> Rational { Rational.of_integer(Integer.from_int(n)) }
+  fn whole(n: Int) -> Rational {
+    claim result.is_ratio(n, 1)
 
-  fn is_zero(self) -> Bool { @numerator.is_zero() }
+    Rational.of_integer(Integer.from_int(n))
+  }
+
+  fn is_zero(self) -> Bool {
+    claim result == @is_ratio(0, 1)
+
+    @numerator.is_zero()
+  }
 
   fn add(self, other: Rational) -> Rational {
     claim result.is_ratio(
@@ -74,6 +86,8 @@ pub Rational is Field {
   }
 
   fn neg(self) -> Rational {
+    claim result.is_ratio(-@numerator.value(), @denominator.value())
+
     Rational { numerator: @numerator.neg(), denominator: @denominator }
   }
 
@@ -87,27 +101,62 @@ pub Rational is Field {
   }
 
   fn inverse(self) -> Rational {
-    claim result.is_ratio(@denominator.value(), @numerator.value())
+    claim @numerator.value() != 0 and result.is_ratio(@denominator.value(), @numerator.value())
 
     Rational(@denominator, @numerator)
   }
 }
 
-// Returns -1, 0 or 1.
-pub fn Rational.sign(self) -> Int { @numerator.sign() }
+// Subtracting and dividing are written once for every Field, so their claims for fractions are
+// here.
+pub proof fn subtracting_is_exact(a: Rational, b: Rational) {
+  claim if a.sub(b) returns difference {
+    difference.is_ratio(
+      a.numerator.value() * b.denominator.value() - b.numerator.value() * a.denominator.value(),
+      a.denominator.value() * b.denominator.value(),
+    )
+  }
+}
+
+pub proof fn dividing_is_exact(a: Rational, b: Rational) {
+  claim if a.div(b) returns quotient {
+    quotient.is_ratio(
+      a.numerator.value() * b.denominator.value(),
+      a.denominator.value() * b.numerator.value(),
+    )
+  }
+}
+
+pub fn Rational.sign(self) -> Int {
+  claim result == if @numerator.value() < 0 { -1 } else if @numerator.value() > 0 { 1 } else { 0 }
+
+  @numerator.sign()
+}
 
 pub fn Rational.abs(self) -> Rational {
+  claim result.is_ratio(max(@numerator.value(), -@numerator.value()), @denominator.value())
+
   if @sign() < 0 { @neg() } else { self }
 }
 
-pub fn Rational.is_less_than(self, other: Rational) -> Bool { @sub(other).sign() < 0 }
+pub fn Rational.is_less_than(self, other: Rational) -> Bool {
+  claim result
+    == (@numerator.value() * other.denominator.value()
+      < other.numerator.value() * @denominator.value())
+
+  @sub(other).sign() < 0
+}
 
 pub fn Rational.floor(self) -> Integer {
+  claim 0 <= @numerator.value() - result.value() * @denominator.value() < @denominator.value()
+
   division = @numerator.div_rem_floor(@denominator) else panic("a denominator is never zero")
   division.quotient
 }
 
 // Returns none unless this is a whole number that fits in an Int.
 pub fn Rational.to_int(self) -> Int? {
+  claim if result is some(n) { @is_ratio(n, 1) }
+
   if @denominator.to_int() == 1 { @numerator.to_int() } else { none }
 }

@@ -6,6 +6,14 @@ test "a fraction is kept in its lowest terms, with its sign on top" {
   expect Rational.ratio(0, -5) == Rational.whole(0)
 }
 
+// `==` relies on this, and no proof covers it, since big's gcd has no claim.
+test "a common factor is cancelled, however large" (top: i16, bottom: Nonzero, factor: Nonzero) {
+  large = Integer.from_int(factor).pow(9)
+  fraction = Rational(large.mul_int(top), large.mul_int(bottom))
+  expect fraction.denominator.to_int() == Int(bottom).abs() / Int(top).gcd(bottom)
+  expect fraction == Rational.ratio(top, bottom)
+}
+
 test "arithmetic matches the schoolbook rules" (a: i16, b: Nonzero, c: Nonzero, d: Nonzero) {
   x = Rational.ratio(a, b)
   y = Rational.ratio(c, d)
