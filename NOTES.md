@@ -36,7 +36,6 @@
   refused as ambiguous. Brackets and signs may be nested about 200 deep.
 - The working begins with the problem as it was read: unknown on the left, highest derivative positive.
 - Sines and cosines of multiples of pi/12 are worked out, and others such as cos(pi/5) are left as they
-  are. So an answer can have terms that cancel unnoticed. Evenly spaced waves that cancel aren't
-  reported as resonance or oscillation, but a term that's zero only by an identity such as
-  4 cos(pi/5) = 1 + sqrt(5) is treated as present.
+  are. So an answer can have terms that cancel, as evenly spaced waves do, or 4 cos(pi/5) and
+  1 + sqrt(5). They're printed, but aren't reported as resonance, oscillation or growth.
 - If the unknown is i, the imaginary unit is written j. The transform of a capital V is Vbar(s).

@@ -1,11 +1,12 @@
 // Finds waves that cancel although they aren't like terms, as five waves a fifth of a turn apart
-// do. They mustn't be mistaken for resonance, or for a lasting oscillation.
+// do, or 4 cos(pi/5) and 1 + sqrt(5). They mustn't be mistaken for resonance, or for a lasting
+// oscillation.
 import big { Integer }
 import ./angle
 import ./field { Field }
 import ./number { Number }
 import ./rational { Rational }
-import ./signal { Line, Shape, Signal, Term }
+import ./signal { Line, Shape, Signal, Term, Wave }
 
 // Returns the same function, without any set of terms that differ only in phase and come to zero.
 pub fn without_balanced(f: Signal) -> Signal {
@@ -28,22 +29,52 @@ fn differ_in_phase(a: Shape, b: Shape) -> Bool {
 
 // Multiplying by sin(2pi/p) turns p evenly spaced waves into pairs of like terms, which do cancel.
 // That sine isn't zero, so a zero product shows that the group was zero. A signal already collects
-// halves and thirds of a turn, and a constant term can stand for two of the p waves.
+// halves and thirds of a turn.
 fn is_balanced(group: Signal) -> Bool {
   var product = copy group
-  for prime in 5..=2 * group.terms.size {
-    if not rational.is_prime(prime) or not group.terms.any(term => divides_turn(term, prime)) {
-      continue
-    }
+  for prime in 5..=4 * group.terms.size + 1 {
+    if not rational.is_prime(prime) or not can_balance(group, prime) { continue }
 
-    turn = Line { offset: Number.pi().mul(Number.ratio(2, prime)) }
-    product = product.mul(signal.term(Number.whole(1), Shape { angle: turn, wave: :sin }))
+    product = with_root_as_waves(product, prime).mul(of_turn(:sin, 1, prime))
   }
 
   product.is_zero()
 }
 
+// Phases that are pths of a turn apart can only cancel if there are (p + 1)/2 of them. One may have
+// no p in it, and a constant term stands for two, since cos(a) is half of e^(ia) + e^(-ia).
+fn can_balance(group: Signal, prime: Int) -> Bool {
+  4 * group.terms.count(term => divides_turn(term, prime)) + 1 >= prime
+}
+
 fn divides_turn(term: Term, prime: Int) -> Bool {
   denominator = angle.multiple_of_pi(term.shape.angle.offset).denominator
   rational.gcd(denominator, Integer.from_int(prime)).to_int() == prime
+}
+
+// Returns the same function, with no sqrt(prime) in its coefficients.
+fn with_root_as_waves(f: Signal, prime: Int) -> Signal {
+  var plain = List<Signal>(), rooted = List<Signal>()
+  for term in f.terms {
+    (a, b) = term.coefficient.split_at_root(prime)
+    plain.push(signal.term(a, term.shape))
+    if not b.is_zero() { rooted.push(signal.term(b, term.shape)) }
+  }
+
+  if rooted.is_empty() { return f }
+
+  signal.sum(plain).add(signal.sum(rooted).mul(gauss_sum(prime)))
+}
+
+// For an odd prime p, the cosines and sines of 2pi k^2/p, for each k below p, add up to sqrt(p).
+fn gauss_sum(prime: Int) -> Signal {
+  signal.sum(
+    List.filled_by(prime, k => of_turn(:cos, k * k, prime).add(of_turn(:sin, k * k, prime)))
+  )
+}
+
+// Returns the cosine or the sine of top/bottom of a turn.
+fn of_turn(wave: Wave, top: Int, bottom: Int) -> Signal {
+  turn = Line { offset: Number.pi().mul(Number.ratio(2 * top, bottom)) }
+  signal.term(Number.whole(1), Shape { angle: turn, wave })
 }

@@ -1,4 +1,4 @@
-import ./samples { formula }
+import ./samples { SampleTerms, formula, is_close, sample_value, signal_of, value_of }
 
 // Returns `count` waves that are 1/`parts` of a turn apart.
 fn spaced(count: Int, parts: Int, start: Str) -> Signal {
@@ -17,4 +17,33 @@ test "a full turn of evenly spaced waves cancels, and one short of it doesn't" {
 
 test "two different spacings cancel together" {
   expect without_balanced(spaced(5, 5, "t").add(spaced(7, 7, "t"))).is_zero()
+}
+
+test "a cosine cancels against the square roots that it's made of" {
+  zero = each(
+    "4cos(pi/5) - 1 - sqrt(5)",
+    "4 sqrt(3) sin(pi/10) + sqrt(3) - sqrt(15)",
+    "2 sin(2pi/7) + 2 sin(4pi/7) - 2 sin(pi/7) - sqrt(7)",
+    "4 (cos(2pi/13) + cos(6pi/13) + cos(8pi/13)) + 1 - sqrt(13)",
+    "(4cos(pi/5) - 1) (2 sin(2pi/7) + 2 sin(4pi/7) - 2 sin(pi/7)) - sqrt(35)",
+  )
+  carrier = each("1", "t e^t", "sin(t)", "cos(pi t + 1)", "sin(t + pi/8)", "cos(t + pi/11)")
+  expect without_balanced(formula("({zero}) * {carrier}")).is_zero()
+
+  // The other square root is a root of the same polynomial, but it doesn't cancel.
+  for miss in [zero.replace("- sqrt", "+ sqrt"), "{zero} + 1e-30"] {
+    kept = formula("({miss}) * {carrier}")
+    expect without_balanced(kept) == kept and not kept.is_zero()
+  }
+}
+
+test "any multiple of a hidden zero is left out" (f: SampleTerms) {
+  zero = formula(each("4cos(pi/5) - 1 - sqrt(5)", "1 + 2cos(2pi/5) + 2cos(4pi/5)"))
+  expect without_balanced(signal_of(f).mul(zero)).is_zero()
+}
+
+test "leaving out terms doesn't change a value" (f: SampleTerms, g: SampleTerms) {
+  one = formula("4cos(pi/5) - sqrt(5)")
+  present = without_balanced(signal_of(f).mul(one).add(signal_of(g)))
+  expect is_close(value_of(present, 0.7), sample_value(f, 0.7) + sample_value(g, 0.7))
 }

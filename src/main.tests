@@ -108,3 +108,11 @@ test "five steps a fifth of a period apart leave a spring at rest" with scenario
     expect laplace("y'' + y = {steps}", "y(0) = 0, y'(0) = 0").stdout.contains("y settles at 5.")
   })
 }
+
+test "so do three steps whose heights are in the golden ratio" with scenarios {
+  with_tool(() => {
+    steps = "1 - (1 + sqrt(5))/2 u(t - pi/5) + u(t - 2pi/5)"
+    working = laplace("y'' + y = {steps}", "y(0) = 0, y'(0) = 0").stdout
+    expect working.contains("y settles at (3 - sqrt(5))/2.")
+  })
+}

@@ -156,6 +156,21 @@ pub fn Number.abs(self) -> Number {
   if @sign() < 0 { @neg() } else { self }
 }
 
+// Returns (a, b) such that this number is a + b sqrt(prime).
+pub fn Number.split_at_root(self, prime: Int) -> (Number, Number) {
+  var plain = List<Surd>(), rooted = List<Surd>()
+  for surd in @surds {
+    division = surd.radicand.div_rem_floor(integer(prime)) else panic("a prime isn't zero")
+    if division.remainder.is_zero() {
+      collect(edit rooted, Surd { ..surd, radicand: division.quotient })
+    } else {
+      plain.push(surd)
+    }
+  }
+
+  (in_lowest_terms(plain, copy @denominator), in_lowest_terms(rooted, copy @denominator))
+}
+
 // Changes the sign of one square root throughout. The root is chosen so that it isn't a product of
 // those that are kept.
 fn Number.conjugate(self) -> Number {

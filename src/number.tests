@@ -57,3 +57,9 @@ test "a product of square roots cancels against its denominator" {
   expect above.inverse().mul(above).is_one()
   expect above.inverse().add(below.inverse()).mul(above.mul(below)) == Number.pi().times(2)
 }
+
+test "a number splits into the parts with and without a square root" (sample: Sample) {
+  (plain, rooted) = sample.exact().split_at_root(3)
+  expect plain == Sample { ..sample, c: 0, d: 0 }.exact()
+  expect rooted == Sample { a: sample.c, b: sample.d, c: 0, d: 0, e: 0, f: sample.f }.exact()
+}

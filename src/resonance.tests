@@ -30,6 +30,7 @@ test "a near miss isn't" {
 test "nor is a term that cancels, or that isn't on yet" {
   expect count("y'' + y = sin(t) + sin(t + 2pi/3) + sin(t + 4pi/3)") == 0
   expect count("y'' + y = sin(t) (1 + 2cos(2pi/5) + 2cos(4pi/5))") == 0
+  expect count("y'' + y = sin(t) (4cos(pi/5) - 1 - sqrt(5))") == 0
   expect count("y'' + y = sin(t) u(t - 1)") == 0
 }
 

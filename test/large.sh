@@ -28,6 +28,12 @@ input=0
 for k in $(seq 8); do input="$input + sin(${k}pi t)/$k"; done
 "$PROGRAM" "y'' + y' + y = $input" "$(at_rest 2)" > out
 
+# Sixty steps at pi/k, whose phases have every prime below 60 in them.
+input=1
+for k in $(seq 60); do input="$input + u(t - pi/$k)"; done
+"$PROGRAM" "y'' + y = $input" "$(at_rest 2)" > out
+grep -qF 'y keeps oscillating' out
+
 # High powers, a high order and long decimals.
 "$PROGRAM" "y'' + y = t^100 u(t - 1) + t^20 sin(t)" "$(at_rest 2)" > out
 "$PROGRAM" "y'''''''''''' - y = sin(t)" "$(at_rest 12)" > out
