@@ -10,21 +10,33 @@ import ./signal { Line, Shape, Signal, Term, Wave }
 
 // Returns the same function, without any set of terms that differ only in phase and come to zero.
 pub fn without_balanced(f: Signal) -> Signal {
-  var groups = List<Signal>()
-  for term in f.terms {
-    single = signal.term(term.coefficient, term.shape)
-    if groups.find_where(group => differ_in_phase(group.terms[0].shape, term.shape)) is some(at) {
-      groups[at] = groups[at].add(single)
-    } else {
-      groups.push(single)
+  // No term is made up or changed.
+  claim every term in result.terms { f.terms.count_of(term) > 0 }
+
+  // A term is only left out if its group comes to zero.
+  claim every term in f.terms {
+    result.terms.count_of(term) > 0 or any shape: Shape {
+      shape == unphased(term.shape) and is_balanced(group_of(f, shape))
     }
   }
 
-  signal.sum(groups.filter(group => not is_balanced(group)))
+  balanced = balanced_shapes(f)
+  f.filter(term => not balanced.any(shape => shape == unphased(term.shape)))
 }
 
-fn differ_in_phase(a: Shape, b: Shape) -> Bool {
-  a.power == b.power and a.growth == b.growth and a.angle.slope == b.angle.slope
+// Returns the unphased shape of each group that comes to zero.
+fn balanced_shapes(f: Signal) -> List<Shape> {
+  claim every shape in result { is_balanced(group_of(f, shape)) }
+
+  var shapes = List<Shape>()
+  for term in f.terms { shapes.push_unique(unphased(term.shape)) }
+  shapes.filter(shape => is_balanced(group_of(f, shape)))
+}
+
+fn group_of(f: Signal, shape: Shape) -> Signal { f.filter(term => unphased(term.shape) == shape) }
+
+fn unphased(shape: Shape) -> Shape {
+  Shape { power: shape.power, growth: shape.growth, angle: Line { slope: shape.angle.slope } }
 }
 
 // Multiplying by sin(2pi/p) turns p evenly spaced waves into pairs of like terms, which do cancel.

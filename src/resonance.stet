@@ -6,24 +6,33 @@ import ./transform
 
 // Returns each exponent of the input that's a root of the characteristic polynomial.
 pub fn exponents(characteristic: InS, input: Signal) -> List<Exponent> {
-  present = balance.without_balanced(input)
-  var found = resonant_terms(characteristic, present).map(term => transform.exponent_of(term.shape))
-
-  // Terms with the same exponent are next to each other in a signal.
-  found.dedup()
-  found
-}
-
-fn resonant_terms(characteristic: InS, input: Signal) -> List<Term> {
   // Only exact roots are reported.
-  claim every term in result { is_root(transform.exponent_of(term.shape), characteristic) }
+  claim every exponent in result { is_root(exponent, characteristic) }
 
-  // And none is missed.
-  claim every term in input.terms {
-    if is_root(transform.exponent_of(term.shape), characteristic) { result.count_of(term) > 0 }
+  // Each comes from a term of the input that doesn't cancel.
+  claim every exponent in result {
+    any term in balance.without_balanced(input).terms {
+      identical(exponent.rate, term.shape.growth.slope)
+        and identical(exponent.frequency, term.shape.angle.slope)
+    }
   }
 
-  input.terms.filter(term => is_root(transform.exponent_of(term.shape), characteristic))
+  // None is missed.
+  claim every term in balance.without_balanced(input).terms {
+    exponent = Exponent { rate: term.shape.growth.slope, frequency: term.shape.angle.slope }
+    if is_root(exponent, characteristic) { result.has(exponent) }
+  }
+
+  // None is reported twice.
+  claim every at, exponent in result { not result[..at].has(exponent) }
+
+  var found = List<Exponent>()
+  for term in balance.without_balanced(input).terms {
+    exponent = transform.exponent_of(term.shape)
+    if is_root(exponent, characteristic) { found.push_unique(exponent) }
+  }
+
+  found
 }
 
 // This divides, and doesn't look in a list of roots, so it works even if they couldn't all be

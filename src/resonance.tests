@@ -1,7 +1,7 @@
 import ./field { Field }
 import ./number { Number }
 import ./problem
-import ./samples { SampleProblem }
+import ./samples { SampleFactor, SampleFactors, SampleProblem, SampleTerms }
 import ./solve
 import ./switched
 
@@ -50,4 +50,31 @@ test "resonance is reported just when the response outgrows the input" (sample: 
     expected: List<Exponent> = if outgrows { [exponent] } else { [] }
     expect exponents(driven.characteristic, input) == expected
   }
+}
+
+// Puts s = a + bi in the factor, with whole numbers alone.
+fn vanishes(factor: SampleFactor, a: Int, b: Int) -> Bool {
+  middle = factor.middle else return a + factor.constant == 0 and b == 0
+  a * a - b * b + middle * a + factor.constant == 0 and 2 * a * b + middle * b == 0
+}
+
+// The claims take `is_root` and the cancelling of terms on trust, and this model uses neither.
+test "the exponents are those that make a factor zero" (
+  factors: SampleFactors,
+  terms: SampleTerms,
+) {
+  var expected = List<Exponent>()
+  for rate in -2..=2 {
+    for frequency in 0..=2 {
+      own = terms.filter(term => term.rate == rate and term.frequency.abs() == frequency)
+      is_present = [0.3, 0.7, 1.1].any(t => samples.sample_value(own, t).abs() > 1e-9)
+      if is_present and factors.any(factor => vanishes(factor, rate, frequency)) {
+        expected.push(Exponent { rate: Number.whole(rate), frequency: Number.whole(frequency) })
+      }
+    }
+  }
+
+  system = SampleProblem { factors, pieces: [], starting_values: [0; 4] }.exact().characteristic
+  found = exponents(system, samples.signal_of(terms))
+  expect found.size == expected.size and expected.all(exponent => found.has(exponent))
 }

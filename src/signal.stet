@@ -63,6 +63,10 @@ pub fn Signal.mul(self, other: Signal) -> Signal {
   product
 }
 
+pub fn Signal.filter(self, is_kept: fn(Term) -> Bool) -> Signal {
+  Signal { terms: @terms.filter(is_kept) }
+}
+
 pub fn Signal.derivative(self) -> Signal {
   var slope = zero()
   for term in @terms {
