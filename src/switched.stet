@@ -60,14 +60,24 @@ pub fn Switched.to_signal(self) -> Signal? {
 
 // Returns the stretches between switches, which cover all times from 0 onward.
 pub fn Switched.stretches(self) -> List<Stretch> {
-  var stretches: List<Stretch> = [Stretch { start: Number.whole(0), end: none }]
-  for piece in @pieces {
-    if piece.start.is_zero() { continue }
-    stretches[stretches.size - 1].end = piece.start
-    stretches.push(Stretch { start: piece.start, end: none })
+  // The first begins at 0, each ends where the next begins, and the last never ends.
+  claim result.size >= 1 and identical(result[0].start, Number.whole(0))
+  claim result[result.size - 1].end is none
+  claim every at in 1..result.size {
+    result[at - 1].end is some(end) and identical(end, result[at].start)
   }
 
-  stretches
+  // There's a new stretch at each switch after 0, and nowhere else.
+  claim identical(
+    result[1..].map(stretch => stretch.start),
+    @pieces.map(piece => piece.start).filter(start => not start.is_zero()),
+  )
+
+  switches = @pieces.map(piece => piece.start).filter(start => not start.is_zero())
+  List.filled_by(switches.size + 1, at => Stretch {
+    start: if at == 0 { Number.whole(0) } else { switches[at - 1] },
+    end: if at < switches.size { switches[at] } else { none },
+  })
 }
 
 // Returns the formula that holds from this time until the next switch.
