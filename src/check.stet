@@ -1,4 +1,5 @@
 // Checks an answer by differentiating it. This makes no use of transforms, roots or fractions.
+import ./number { Number }
 import ./problem { Problem }
 import ./signal { Signal }
 import ./switched { Stretch }
@@ -16,34 +17,94 @@ pub data Substitution {
   required: List<Signal>,
 }
 
-// There has to be one formula for each stretch of the input.
 pub fn is_answer(problem: Problem, formulas: [Signal]) -> Bool {
+  spec stretches = problem.input.stretches()
+  spec order = problem.order()
+
+  // There's one formula for each stretch.
+  claim if result { formulas.size == stretches.size }
+
+  // The stretches are in order. Every switch begins one, so no switch is inside one.
+  claim if result {
+    every at in 1..stretches.size { stretches[at - 1].start.compare(stretches[at].start) < 0 }
+  }
+
+  // Each formula satisfies the equation on its stretch.
+  claim if result {
+    every at, stretch in stretches {
+      left_side(problem, derivatives(formulas[at], order)) == input_from(problem, stretch.start)
+    }
+  }
+
+  // The first has the starting values.
+  claim if result {
+    every k, value in problem.starting_values {
+      derivatives(formulas[0], order)[k].at(Number.whole(0)) == signal.constant(value)
+    }
+  }
+
+  // Neither the answer nor a derivative below the equation's order jumps at a switch.
+  claim if result {
+    every at in 1..stretches.size {
+      every k in 0..order {
+        derivatives(formulas[at], order)[k].at(stretches[at].start)
+          == derivatives(formulas[at - 1], order)[k].at(stretches[at].start)
+      }
+    }
+  }
+
   formulas.size == problem.input.stretches().size
-    and substitute(problem, formulas)
-      .all(each => each.left_side == each.input and each.values == each.required)
+    and substitute(problem, formulas).all(each => each.holds())
+}
+
+fn Substitution.holds(self) -> Bool {
+  if @stretch.end is some(end) and @stretch.start.compare(end) >= 0 { return false }
+
+  @left_side == @input and @values == @required
 }
 
 pub fn substitute(problem: Problem, formulas: [Signal]) -> List<Substitution> {
   require formulas.size == problem.input.stretches().size
 
-  var substitutions = List<Substitution>()
-  for at, stretch in problem.input.stretches() {
-    var derivatives: List<Signal> = [formulas[at]]
-    for order in 0..problem.order() { derivatives.push(derivatives[order].derivative()) }
-
-    required = match substitutions.last() {
-      none => problem.starting_values.map(value => signal.constant(value))
-      some(before) => before.derivatives[..problem.order()].map(each => each.at(stretch.start))
+  order = problem.order()
+  stretches = problem.input.stretches()
+  chains = formulas.map(formula => derivatives(formula, order))
+  List.filled_by(stretches.size, at => {
+    start = stretches[at].start
+    Substitution {
+      stretch: stretches[at],
+      derivatives: chains[at],
+      left_side: left_side(problem, chains[at]),
+      input: input_from(problem, start),
+      values: List.filled_by(order, k => chains[at][k].at(start)),
+      required: List.filled_by(order, k => {
+        if at == 0 {
+          signal.constant(problem.starting_values[k])
+        } else {
+          chains[at - 1][k].at(start)
+        }
+      }),
     }
+  })
+}
 
-    left_side = signal.sum(List.filled_by(derivatives.size, order => {
-      derivatives[order].scale(problem.characteristic.coefficients[order])
-    }))
+// Returns f, f', f'' and so on, up to this order.
+fn derivatives(f: Signal, order: Size) -> List<Signal> {
+  claim result.size == order + 1 and identical(result[0], f)
+  claim every k in 0..order { identical(result[k + 1], result[k].derivative()) }
 
-    values = derivatives[..problem.order()].map(each => each.at(stretch.start))
-    input = problem.input.formula_from(stretch.start)
-    substitutions.push(Substitution { stretch, derivatives, left_side, input, values, required })
-  }
+  var chain: List<Signal> = [f]
+  for k in 0..order { chain.push(chain[k].derivative()) }
+  chain
+}
 
-  substitutions
+fn left_side(problem: Problem, chain: [Signal]) -> Signal {
+  coefficients = problem.characteristic.coefficients
+  signal.sum(List.filled_by(coefficients.size, k => chain[k].scale(coefficients[k])))
+}
+
+// The solver uses `formula_from` for this, so the check mustn't: a slip there would change both.
+fn input_from(problem: Problem, time: Number) -> Signal {
+  started = problem.input.pieces.filter(piece => piece.start.compare(time) <= 0)
+  signal.sum(started.map(piece => piece.signal))
 }
