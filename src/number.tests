@@ -63,3 +63,27 @@ test "a number splits into the parts with and without a square root" (sample: Sa
   expect plain == Sample { ..sample, c: 0, d: 0 }.exact()
   expect rooted == Sample { a: sample.c, b: sample.d, c: 0, d: 0, e: 0, f: sample.f }.exact()
 }
+
+// The check on an answer would pass anything that `==` let through.
+test "numbers that differ in just one place are unequal" (x: Sample, n: Small) {
+  for y in [
+    Sample { ..x, a: n },
+    Sample { ..x, b: n },
+    Sample { ..x, c: n },
+    Sample { ..x, d: n },
+    Sample { ..x, e: n },
+    Sample { ..x, f: n },
+    Sample { ..x, b: x.c, c: x.b },
+  ] {
+    expect (x.exact() == y.exact()) == ((x.float() - y.float()).abs() < 1e-12)
+  }
+}
+
+test "a hidden square factor doesn't make unequal numbers equal" {
+  hidden = root(2 * 1_000_003 * 1_000_003).add(root(3))
+  plain = root(2).times(1_000_003)
+  expect hidden == plain.add(root(3)) and plain.add(root(3)) == hidden
+  for other in [plain, plain.sub(root(3)), plain.add(root(5)), root(3).add(root(2)), hidden.neg()] {
+    expect hidden != other and other != hidden
+  }
+}

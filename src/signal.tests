@@ -1,4 +1,6 @@
-import ./samples { Angle, SampleTerms, is_close, sample_value, signal_of, value_of }
+import ./samples {
+  Angle, Power, SampleTerm, SampleTerms, is_close, sample_value, signal_of, value_of,
+}
 
 test "collecting and multiplying terms keeps their values" (f: SampleTerms, g: SampleTerms) {
   expect is_close(value_of(signal_of(f), 0.7), sample_value(f, 0.7))
@@ -12,6 +14,49 @@ test "a derivative is the slope of the graph" (f: SampleTerms) {
   near = sample_value(f, 0.7 + step) - sample_value(f, 0.7 - step)
   far = sample_value(f, 0.7 + 2.0 * step) - sample_value(f, 0.7 - 2.0 * step)
   expect is_close(value_of(signal_of(f).derivative(), 0.7), (8.0 * near - far) / (12.0 * step))
+}
+
+test "so it is when the rate and the frequency are irrational" (f: SampleTerms) {
+  g = signal_of(f).mul(samples.formula("e^((1 - sqrt(2)) t) sin(pi t/3 + 1/pi)"))
+  step = 1e-4
+  near = value_of(g, 0.7 + step) - value_of(g, 0.7 - step)
+  far = value_of(g, 0.7 + 2.0 * step) - value_of(g, 0.7 - 2.0 * step)
+  expect is_close(value_of(g.derivative(), 0.7), (8.0 * near - far) / (12.0 * step))
+}
+
+test "the value at a time is the height of the graph there" (f: SampleTerms, twelfths: Power) {
+  time = each(Number.whole(1), Number.pi()).mul(Number.ratio(5 * twelfths, 12))
+  value = signal_of(f).at(time)
+  for t in [0.0, 1.0] {
+    expect is_close(value_of(value, t), sample_value(f, samples.float(time)))
+  }
+}
+
+test "terms are equal just when their graphs are" (a: SampleTerm, other: SampleTerm) {
+  for b in [
+    SampleTerm { ..a, coefficient: other.coefficient },
+    SampleTerm { ..a, power: other.power },
+    SampleTerm { ..a, rate: other.rate },
+    SampleTerm { ..a, shift: other.shift },
+    SampleTerm { ..a, frequency: other.frequency },
+    SampleTerm { ..a, phase: other.phase },
+    SampleTerm { ..a, wave: other.wave },
+  ] {
+    is_same = [0.3, 0.7, 1.1].all(t => (sample_value([a], t) - sample_value([b], t)).abs() < 1e-12)
+    expect (signal_of([a]) == signal_of([b])) == is_same
+  }
+}
+
+// `==` and `is_zero` rely on this.
+test "terms stay in order, and none is zero" (f: SampleTerms, g: SampleTerms) {
+  a = signal_of(f)
+  b = signal_of(g)
+  for made in [a.sub(b), a.mul(b), a.derivative(), a.advanced(Number.pi()), a.at(Number.pi())] {
+    for at, term in made.terms {
+      expect not term.coefficient.is_zero() and samples.float(term.shape.angle.slope) >= 0.0
+      expect made.terms[..at].all(earlier => earlier.shape.is_before(term.shape))
+    }
+  }
 }
 
 test "advancing moves the graph" (f: SampleTerms) {
