@@ -1,8 +1,8 @@
 // The answer, what it means, and its check.
-import ./balance
 import ./check { Substitution }
 import ./field { Field }
 import ./notation { Summand, plus }
+import ./outlook { Outlook }
 import ./page { Page }
 import ./problem { Problem }
 import ./report_inverse { response_name }
@@ -10,7 +10,6 @@ import ./report_transform
 import ./resonance
 import ./roots { Exponent }
 import ./s_notation
-import ./signal { Signal }
 import ./solve { Answer, Working }
 
 pub fn add_resonance(edit out: Page, problem: Problem) {
@@ -77,17 +76,17 @@ pub fn add_fading_and_lasting(edit out: Page, problem: Problem, answer: Answer) 
     out.detail("fading:  {notation.of_signal(fading)}")
     out.detail("lasting: {notation.of_signal(lasting)}")
     if stretch.end is none {
-      out.line("In the long run, {problem.unknown} {outlook(lasting)}.")
+      out.line("In the long run, {problem.unknown} {in_words(outlook.of(lasting))}.")
     }
   }
 }
 
-fn outlook(terms: Signal) -> Text {
-  lasting = balance.without_balanced(terms)
-  if lasting.is_unbounded() { return "grows without bound" }
-  if lasting.derivative().is_zero() { return "settles at {notation.of_signal(lasting)}" }
-
-  "keeps oscillating, and stays bounded"
+fn in_words(future: Outlook) -> Text {
+  match future {
+    :grows => "grows without bound"
+    :settles(limit) => "settles at {notation.of_signal(limit)}"
+    :oscillates => "keeps oscillating, and stays bounded"
+  }
 }
 
 pub fn add_check(edit out: Page, problem: Problem, answer: Answer) {
