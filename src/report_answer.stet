@@ -44,6 +44,8 @@ fn effect(exponent: Exponent, multiplicity: Size) -> Text {
 }
 
 pub fn add_answer(edit out: Page, problem: Problem, working: Working, answer: Answer) {
+  proved require check.is_answer(problem, answer.formulas)
+
   out.step("Answer")
   var by_name = List<Summand>(), in_full = List<Summand>()
   for at, part in working.parts {
@@ -69,6 +71,8 @@ pub fn add_answer(edit out: Page, problem: Problem, working: Working, answer: An
 }
 
 pub fn add_fading_and_lasting(edit out: Page, problem: Problem, answer: Answer) {
+  proved require check.is_answer(problem, answer.formulas)
+
   out.step("Separate the fading part from the lasting one")
   for at, stretch in problem.input.stretches() {
     (fading, lasting) = answer.formulas[at].fading_and_lasting()

@@ -39,6 +39,12 @@ pub fn solve(problem: Problem) -> Working {
   // There's an answer just when every denominator was split.
   claim (result.outcome is :solved(_)) == result.parts.all(part => part.ratio.is_split())
 
+  // A refusal names a factor that really was left in a denominator.
+  claim if result.outcome is :unsplit(factor) {
+    factor.degree() != 0
+      and any part in result.parts { identical(factor, part.ratio.denominator.unsplit) }
+  }
+
   var starting_terms: InS = polynomial.zero()
   for order, coefficient in problem.characteristic.coefficients {
     terms = transform.starting_terms(problem.starting_values, order)
