@@ -1,8 +1,9 @@
 #!/usr/bin/env python3
-"""Reads the working that $PROGRAM prints, and tests every equation in it in floating point.
+"""Reads the working that $PROGRAM prints, and tests every line of it in floating point.
 
-This shares nothing with the program. It takes transforms by numerical integration, and compares
-the answer with a Runge-Kutta solution. An argument sets how many random problems to try.
+This shares nothing with the program. It takes transforms by numerical integration, compares the
+answer with a Runge-Kutta solution, and finds the exponents of a formula by modes.py.
+An argument sets how many random problems to try.
 """
 import cmath
 import math
@@ -11,6 +12,8 @@ import random
 import re
 import subprocess
 import sys
+
+import modes
 
 S = 4.0  # The transforms are compared at this s, which is above every growth rate that's used.
 SWITCHES = {"1/2": 0.5, "pi/5": math.pi / 5, "1": 1.0, "sqrt(2)": math.sqrt(2), "pi/2": math.pi / 2}
@@ -82,6 +85,80 @@ def expect_close(values, line):
         assert cmath.isclose(value, values[0], rel_tol=2e-6, abs_tol=1e-8), f"{values} in: {line}"
 
 
+def times_in(stretch):
+    found = re.fullmatch(r"(.*) <= t < (.*)|t >= (.*)", stretch)
+    start, end = (eval(compiled(text), BUILT_IN) for text in (found[1] or found[3], found[2] or "99"))
+    times = [t for t in TIMES if start <= t < end]
+    assert times, stretch
+    return times
+
+
+def modes_in(text, time):
+    """Reads a formula in t, as it is on the stretch that has this time."""
+    return modes.of(eval(compiled(text), {**BUILT_IN, **modes.names_at(time)}))
+
+
+def section_of(working, title):
+    return re.search(rf"^\d\. {title}.*\n((?:  .*\n)+)", working, re.M)[1]
+
+
+def multiplicity(coefficients, x):
+    """Counts how many of the polynomial and its derivatives are zero at x."""
+    if abs(sum(c * x**k for k, c in enumerate(coefficients))) > 1e-9:
+        return 0
+    return 1 + multiplicity([k * c for k, c in enumerate(coefficients)][1:], x)
+
+
+def check_resonance(working, coefficients, source):
+    section = section_of(working, "Look for resonance")
+    report = (
+        r"  Resonance for (.*): the input's exponent (.*) is a root of the system\.\n"
+        r"    That part of the response gains a factor of t(?:\^(\d+))?, (.*)\.\n"
+    )
+    reports = re.findall(report, section)
+    none = "  None: no exponent of the input is a root of the system.\n"
+    assert re.sub(report, "", section) == ("" if reports else none), section
+
+    for t in TIMES:
+        expected = [k for k in modes_in(source, t).exponents() if multiplicity(coefficients, k)]
+        here = [each[1:] for each in reports if t in times_in(each[0])]
+        assert len(here) == len(expected), f"at {t}, expected {expected} in: {section}"
+        for exponent in expected:
+            [(text, power, trend)] = [
+                each for each in here
+                if modes.is_same(eval(compiled(each[0].replace("±", "+")), BUILT_IN), exponent)
+            ]
+            assert ("±" in text) == (exponent.imag > 1e-9), section
+            assert int(power or 1) == multiplicity(coefficients, exponent), section
+            fades = exponent.real < -1e-9
+            assert trend == ("but it still fades" if fades else "and grows while that input is on"), section
+
+
+def check_fading_and_lasting(working, coefficients, source):
+    *stretches, outlook = re.split(r"(?m)^  (?=For|In)", section_of(working, "Separate"))[1:]
+    covered = []
+    for each in stretches:
+        stretch, *parts = re.fullmatch(r"For (.*):\n    fading:  (.*)\n    lasting: (.*)\n", each).groups()
+        covered += times_in(stretch)
+        fading, lasting, force = (modes_in(text, covered[-1]) for text in (*parts, source))
+        assert all(k.real < -1e-9 for k in fading.exponents()), each
+        assert all(k.real > -1e-9 for k in lasting.exponents()), each
+
+        # The response gains just the power of t that `check_resonance` expects to be reported.
+        for k in force.exponents():
+            gained = (fading + lasting).highest_power(k) - force.highest_power(k)
+            assert gained == multiplicity(coefficients, k), each
+    assert covered == TIMES, covered
+
+    if any(n > 0 or k.real > 1e-9 for n, k in lasting.terms):
+        assert outlook == "In the long run, y grows without bound.\n", outlook
+    elif any(k.imag > 1e-9 for k in lasting.exponents()):
+        assert outlook == "In the long run, y keeps oscillating, and stays bounded.\n", outlook
+    else:
+        limit = re.fullmatch(r"In the long run, y settles at (.*)\.\n", outlook)[1]
+        expect_close([lasting.at(0), eval(compiled(limit), BUILT_IN)], outlook)
+
+
 def check_problem(coefficients, source, start):
     primed = ["y" + "'" * order for order in range(len(coefficients))]
     equation = " + ".join(f"({c}) {y}" for c, y in zip(coefficients, primed)) + " = " + source
@@ -89,7 +166,10 @@ def check_problem(coefficients, source, start):
     run = subprocess.run([os.environ["PROGRAM"], *arguments], capture_output=True, text=True)
     try:
         assert run.returncode == 0, run.stderr
-        check_working(run.stdout, [eval(compiled(str(c)), BUILT_IN) for c in coefficients], source, start)
+        values = [eval(compiled(str(c)), BUILT_IN) for c in coefficients]
+        check_working(run.stdout, values, source, start)
+        check_resonance(run.stdout, values, source)
+        check_fading_and_lasting(run.stdout, values, source)
     except Exception:
         print("failed for", arguments)
         raise
@@ -125,9 +205,8 @@ def check_working(working, coefficients, source, start):
     for at, line in enumerate(lines):
         if re.match(r"\d\. |Problem", line):
             section, times = line, TIMES
-        elif found := re.fullmatch(r"For (?:(.*) <= t < (.*)|t >= (.*)):", line):
-            times = [t for t in TIMES if value(found[1] or found[3]) <= t < value(found[2] or "99")]
-            assert times, line
+        elif found := re.fullmatch(r"For (.*):", line):
+            times = times_in(found[1])
         elif line.startswith("Roots"):
             count = 0
             for root in line.split(": ")[1].split(", "):
@@ -194,6 +273,19 @@ check_problem([1, 0, 3, 0, 1], "sin(t)", [0, 0, 0, 0])
 check_problem([1, "sqrt(2)", 1], "ramp(t - 1)", [0, 0])
 check_problem(["pi^2", 0, 1], "sin(pi t) u(t - 1/2)", [0, 1])
 check_problem([0, 1], "0", [0])
+
+# Resonance that's repeated, fades, comes and goes, or is nearly there.
+check_problem([0, 0, 1], "t - ramp(t - 1)", [0, 0])
+check_problem([-1, 0, 1], "cosh(t) + t e^(-t) u(t - 1)", [1, 0])
+check_problem([25, 20, 14, 4, 1], "e^(-t) cos(2t) + cos(2t) + e^(-t)", [0, 0, 0, 0])
+check_problem([4, 0, 5, 0, 1], "sin(t) u(1 - t) + sin(t)^2 u(t - 1/2)", [0, 0, 0, 0])
+check_problem([2, 0, 1], "sin(1.41t)", [0, 0])
+
+# Terms that cancel, in the input or in the long run.
+check_problem([1, 0, 1], "1 + sin(t) (4cos(pi/5) - 1 - sqrt(5))", [1, 0])
+check_problem([25, 0, 1], "1 + u(t - pi/5)", [0, 0])
+check_problem([-1, 1], "e^(-t)", [-0.5])
+
 generator = random.Random(1)
 for _ in range(int(sys.argv[1]) if sys.argv[1:] else 60):
     check_problem(*random_problem(generator))
