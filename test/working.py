@@ -23,6 +23,9 @@ BUILT_IN = {
     "sin": math.sin, "cos": math.cos, "sinh": math.sinh, "cosh": math.cosh, "sqrt": math.sqrt,
     "u": lambda x: float(x >= 0), "ramp": lambda x: max(x, 0), "pi": math.pi, "e": math.e, "i": 1j,
 }
+STEPS = ["Transform the derivatives", "Transform the input", "Solve for Y(s)", "Look for resonance"]
+INVERSE_STEPS = ["Split into partial fractions", "Convert each fraction back"]
+ANSWER_STEPS = ["Answer", "Separate the fading part from the lasting one", "Check by differentiating"]
 TOKEN = re.compile(r"[\d.]+|sinh|cosh|sin|cos|sqrt|ramp|pi|y'+|[A-Zy]\d*|\S")
 
 
@@ -159,17 +162,44 @@ def check_fading_and_lasting(working, coefficients, source):
         expect_close([lasting.at(0), eval(compiled(limit), BUILT_IN)], outlook)
 
 
-def check_problem(coefficients, source, start):
+def check_complete(working, order):
+    """A line that's missing can't be false, so this looks for those that have to be there."""
+    inverse_steps = [] if "\n  Y(s) = 0\n" in working else INVERSE_STEPS
+    steps = [f"{n}. {title}" for n, title in enumerate(STEPS + inverse_steps + ANSWER_STEPS, 1)]
+    assert re.findall(r"^\S.*", working, re.M) == ["Problem", *steps]
+
+    stretches = re.findall(r"For (.*):", section_of(working, "Separate"))
+    answer = section_of(working, "Answer")
+    assert answer.startswith("  y(t) = "), answer
+    assert re.findall(r"For (.*):\n    y\(t\) = ", answer) == (stretches if stretches[1:] else []), answer
+
+    derivatives = "".join(f"    y{k * chr(39)} = .*\n" for k in range(order + 1))
+    values = "".join(rf"    y{k * chr(39)}\(.*, as .*\n" for k in range(order))
+    block = f"  For (.*):\n{derivatives}    .*, which is the input\n{values}"
+    assert re.findall(block, section_of(working, "Check")) == stretches
+
+
+def check_refusal(run, unsplit):
+    assert re.findall(r"^(?:\d\. )?(\S.*)", run.stdout, re.M) == ["Problem", *STEPS, "No answer"]
+    assert f"\nNo answer\n  The denominator has the factor {unsplit}.\n" in run.stdout
+    assert run.stderr == f"laplace: can't split {unsplit} exactly\n", run.stderr
+
+
+def check_problem(coefficients, source, start, unsplit=None):
     primed = ["y" + "'" * order for order in range(len(coefficients))]
     equation = " + ".join(f"({c}) {y}" for c, y in zip(coefficients, primed)) + " = " + source
     arguments = [equation] + [f"{y}(0) = {value}" for y, value in zip(primed, start)]
     run = subprocess.run([os.environ["PROGRAM"], *arguments], capture_output=True, text=True)
+    values = [eval(compiled(str(c)), BUILT_IN) for c in coefficients]
     try:
-        assert run.returncode == 0, run.stderr
-        values = [eval(compiled(str(c)), BUILT_IN) for c in coefficients]
-        check_working(run.stdout, values, source, start)
+        assert run.returncode == (1 if unsplit else 0), run.stderr
+        check_working(run.stdout.partition("\nNo answer\n")[0], values, source, start)
         check_resonance(run.stdout, values, source)
-        check_fading_and_lasting(run.stdout, values, source)
+        if unsplit:
+            check_refusal(run, unsplit)
+        else:
+            check_complete(run.stdout, len(start))
+            check_fading_and_lasting(run.stdout, values, source)
     except Exception:
         print("failed for", arguments)
         raise
@@ -181,10 +211,17 @@ def check_working(working, coefficients, source, start):
     states = runge_kutta(coefficients, force, start)
     at_zero = {"y" + "_" * k: lambda _, v=v: v for k, v in enumerate(start)}
 
+    def starting_terms(order):
+        return sum(S ** (order - 1 - k) * start[k] for k in range(order))
+
     # A name means what the last line that defines it says. Every other line has to agree.
     for name, variable, text in re.findall(r"^  ([Yy]\d+|y)\(([st])\) = ([^=\n]+)", working, re.M):
         names[name] = function(text, variable, names)
-    whole, transformed_force = laplace(names["y"]), laplace(force)
+    transformed_force = laplace(force)
+    carried = sum(c * starting_terms(k) for k, c in enumerate(coefficients))
+    whole = (transformed_force + carried) / sum(c * S**k for k, c in enumerate(coefficients))
+    if "y" in names:
+        expect_close([whole, laplace(names["y"])], "y(t)")
     names.update(Y=lambda _: whole, F=lambda _: transformed_force)
     for name in [name for name in names if re.fullmatch(r"y\d+", name)]:
         expect_close([laplace(names[name]), names[name.upper()](S)], name)
@@ -194,8 +231,7 @@ def check_working(working, coefficients, source, start):
 
     def transform_side(text):
         if found := re.fullmatch(r"L\{y('*)\}", text):
-            order = len(found[1])
-            return S**order * whole - sum(S ** (order - 1 - k) * start[k] for k in range(order))
+            return S ** len(found[1]) * whole - starting_terms(len(found[1]))
         if found := re.fullmatch(r"L\{(.*)\}", text):
             return laplace(function(found[1], "t", names))
         return value(text, **at_zero)
@@ -207,23 +243,28 @@ def check_working(working, coefficients, source, start):
             section, times = line, TIMES
         elif found := re.fullmatch(r"For (.*):", line):
             times = times_in(found[1])
-        elif line.startswith("Roots"):
+        elif line.startswith(("Roots", "Some of the roots")):
             count = 0
             for root in line.split(": ")[1].split(", "):
                 root, _, repeats = root.rstrip().partition(" (multiplicity ")
                 count += int(repeats[:-1] or 1) * (2 if "±" in root else 1)
-                x = value(root.replace("±", "+"))
-                expect_close([0, sum(c * x**k for k, c in enumerate(coefficients))], line)
-            assert count == len(start), line
+                assert multiplicity(coefficients, value(root.replace("±", "+"))) == int(repeats[:-1] or 1), line
+            assert count == len(start) if line.startswith("Roots") else count < len(start), line
         elif line.startswith("fading:"):
             fading = line[7:]
         elif line.startswith("lasting:"):
             for t in times:
                 expect_close([states[t][0], value(fading, t=t) + value(line[8:], t=t)], line)
-        elif found := re.fullmatch(r"y('*)\(([^t]*|sqrt\(2\))\) = (.*), as .*", line):
+        elif found := re.fullmatch(r"y('*)\(([^t]*|sqrt\(2\))\) = (.*), as (.*)", line):
+            assert found[4] == ("given" if found[2] == "0" else "just before the switch"), line
             expect_close([states[value(found[2])][len(found[1])], value(found[3])], line)
-        elif " = " not in line or line.startswith("After"):
-            continue
+        elif found := re.fullmatch(r"After the switch at t = (.*), work in (.*) and multiply by (.*):", line):
+            delays = [value(found[1]), 2 - value(found[2], t=2), -math.log(value(found[3])) / S]
+            expect_close(delays, line)
+        elif " = " not in line:
+            # `check_resonance` and `check_fading_and_lasting` read the first two kinds.
+            is_read = "resonance" in section or line.startswith("In the long run")
+            assert is_read or line in ("", "Multiply by the denominator:", "Compare the coefficients:", "Solve:"), line
         elif section == "Problem" and "(0)" in line:
             expect_close([0] + [value(each.replace("=", "-"), **at_zero) for each in line.split(", ")], line)
         elif section == "Problem" or "Check" in section:
@@ -285,6 +326,15 @@ check_problem([2, 0, 1], "sin(1.41t)", [0, 0])
 check_problem([1, 0, 1], "1 + sin(t) (4cos(pi/5) - 1 - sqrt(5))", [1, 0])
 check_problem([25, 0, 1], "1 + u(t - pi/5)", [0, 0])
 check_problem([-1, 1], "e^(-t)", [-0.5])
+
+# The working has to be true as far as it goes, when there's no answer.
+check_problem([1, 1, 0, 1], "1 + t sin(t) u(t - 1)", [0, 1, 0], unsplit="s^3 + s + 1")
+check_problem([-2, 0, -2, 1, 0, 1], "cos(t)", [0, 0, 0, 0, 0], unsplit="s^3 - 2")
+check_problem(["pi^2", 1, 1], "u(t - 1/2)", [0, 0], unsplit="s^2 + s + pi^2")
+
+# The factor cancels before the switch, but not after it.
+check_problem([1, 1, 0, 1], "t + 1", [0, 1, 0])
+check_problem([1, 1, 0, 1], "t + 1 + u(t - 1)", [0, 1, 0], unsplit="s^3 + s + 1")
 
 generator = random.Random(1)
 for _ in range(int(sys.argv[1]) if sys.argv[1:] else 60):
