@@ -47,3 +47,5 @@ test "leaving out terms doesn't change a value" (f: SampleTerms, g: SampleTerms)
   present = without_balanced(signal_of(f).mul(one).add(signal_of(g)))
   expect is_close(value_of(present, 0.7), sample_value(f, 0.7) + sample_value(g, 0.7))
 }
+
+expect without_balanced(formula("1 + e (4cos(pi/5) - 1 - sqrt(5))")) == formula("1")

@@ -21,6 +21,12 @@ pub type Number { surds: List<Surd>, denominator: InPi }
 // A large radicand may hide a square factor, so one value can have two forms.
 pub Number is Equal {
   fn equals(self, other: Number) -> Bool {
+    // Only the square roots can be written differently.
+    claim if result { @denominator == other.denominator }
+    claim if @surds.all(surd => surd.is_plain()) {
+      result == (@surds == other.surds and @denominator == other.denominator)
+    }
+
     if @surds.size != other.surds.size or @denominator != other.denominator { return false }
     if @surds == other.surds { return true }
     if not @has_square_roots() { return false }

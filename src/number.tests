@@ -79,6 +79,12 @@ test "numbers that differ in just one place are unequal" (x: Sample, n: Small) {
   }
 }
 
+test "so are numbers that differ only below the bar" (a: Small, b: Small) {
+  top = each(Number.whole(1), root(2))
+  below = Number.pi().add(Number.whole(a))
+  expect (top.div(below) == top.div(Number.pi().add(Number.whole(b)))) == (a == b)
+}
+
 test "a hidden square factor doesn't make unequal numbers equal" {
   hidden = root(2 * 1_000_003 * 1_000_003).add(root(3))
   plain = root(2).times(1_000_003)

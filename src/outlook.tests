@@ -1,7 +1,8 @@
 import ./samples { formula }
 
 test "a ramp, a resonant wave and the slowest rising exponential all grow" {
-  expect of(formula(each("t", "1 + t sin(t)", "cos(t) - e^(1e-40 t)", "e^t sin(t)"))) is :grows
+  expect of(formula(each("t", "t^2", "1 + t sin(t)", "cos(t) - e^(1e-40 t)", "e^t sin(t)")))
+    is :grows
 }
 
 test "a wave oscillates, however slow or small it is" {
