@@ -38,20 +38,39 @@ A lecture's problem takes well under a second. There's no limit on size, but 200
 
 ## How far to trust it
 
-**Checked on every run.** The answer is differentiated and put back in the equation on each stretch,
-and compared with the starting values and across each switch. It's proved that no answer is given
-without passing that check. That the check rejects wrong answers is only tested.
+**Checked on every run.** The answer's formula for each stretch is differentiated and put back in the
+equation, and compared with the starting values and across each switch. If that fails, the command
+panics and prints no answer. So it's checked, and not proved, that the solver is right.
 
-**Proved.**
-- Adding, negating, multiplying and inverting fractions is exact. The arithmetic on pi, square roots
-  and polynomials that's built on them is only tested.
-- The solver gives an answer just when no denominator has an unsplit factor left. Finding the
-  factors is only tested.
-- Of the input's terms, those picked as resonant are just the ones whose exponent's factor divides
-  the characteristic polynomial with no remainder. That division, and leaving out waves that cancel
-  each other, are only tested.
+**Proved,** for calls that return. Each line says where its proof stops.
+- No answer is printed without passing that check. The printing is only tested, and that includes the
+  first lines of the answer, which are put together from the inverses and not from the checked formulas.
+- Formulas only pass if there's one for each stretch, each satisfies the equation there, the first has
+  the starting values, and neither the answer nor a derivative below the equation's order jumps at a
+  switch. The proof takes on trust the differentiating, evaluating, adding and comparing of formulas,
+  and the adding up of the equation's two sides. Those are only tested, and the solver shares most of
+  that arithmetic. That a right answer passes is only tested too.
+- The stretches run from 0 with no gap and no end, and a new one begins just at each of the input's
+  switches. That they're in order is checked on every run.
+- The exponents found to be resonant are just those whose factor divides the characteristic polynomial
+  with no remainder, among the terms of the input that don't cancel. None is found twice. A term is
+  only left out if its group of waves is found to come to zero. That finding, the division, and giving
+  the search the input of each stretch are only tested.
 - Every term of an answer goes into exactly one of the fading and lasting parts, by whether its rate
   is negative. Finding the sign of a rate is only tested.
+- The long run is judged on the lasting terms that don't cancel. It grows just if one has a rising
+  exponential or a power of t. Otherwise it oscillates just if one is a wave, and settles at their sum
+  if none is. Picking the last stretch for this is only tested.
+- The solver gives an answer just when no denominator has an unsplit factor left, and otherwise names
+  one that's left. Finding the factors is only tested.
+- Adding, subtracting, negating, multiplying, dividing, ordering and rounding down fractions is exact.
+  Keeping them in lowest terms is only tested, and so is the arithmetic on pi, square roots and
+  polynomials that's built on them. A number with no square root only equals one that has the same form.
 
-**Only tested.** Reading the equation, and printing the working. test/working.py reads the printed
-equations back, and compares them with numerical integration.
+**Only tested.**
+- Reading the equation, and printing the working. test/working.py shares no code with the program. It
+  compares the printed equations with numerical integration, and works out for itself the resonance,
+  which terms fade and what happens in the long run. It also reads refusals, and fails if a step is
+  missing. It uses floating point, so the near misses that are too fine for that are in the other tests.
+- The arithmetic that the check trusts is compared with floating point, and generated wrong answers
+  have to fail the check.
