@@ -51,6 +51,7 @@ test "any term added to any one stretch fails" (sample: SampleProblem, term: Sam
 
 // This still satisfies the equation everywhere, and is wrong in just one value at one moment.
 test "a jolt to any derivative, at the start or at any switch, fails" (sample: SampleProblem) {
+  set_time_limit(120s)
   given = sample.exact()
   right = solution(given)
   for order in 0..given.order() {
