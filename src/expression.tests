@@ -49,3 +49,7 @@ test "a word that isn't known is named in full" {
 
   panic("{word} was accepted")
 }
+
+test "e^-2t is refused when it's written with a fraction or a star too" {
+  expect read(each("e^-1/2t", "e^-2*t", "e^-pi/2 t")) fails Mistake { at: 2, .. }
+}
