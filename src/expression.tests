@@ -53,3 +53,30 @@ test "a word that isn't known is named in full" {
 test "e^-2t is refused when it's written with a fraction or a star too" {
   expect read(each("e^-1/2t", "e^-2*t", "e^-pi/2 t")) fails Mistake { at: 2, .. }
 }
+
+table Joint | written: Str {
+  beside    | " "
+  times     | "*"
+  over      | " / "
+}
+
+table Operand | written: Str {
+  root        | "sqrt(2)"
+  pi          | "pi"
+  half        | "(1/2)"
+  time        | "t"
+  since       | "(t - 1)"
+}
+
+type Factors = List<(Joint, Operand)> where it.size <= 3
+
+test "an exponent that begins with a number is read whole or refused" (rest: Factors) {
+  first = each("2", "-0.5", "-pi", "-(1/3)", "sqrt(2)")
+  exponent = first + rest.map(((joint, operand)) => joint.written + operand.written).join("")
+  value = read("e^{exponent}") catch Mistake(_) {
+    expect not rest.is_empty()
+    return
+  }
+
+  expect value == read("exp({exponent})")
+}
