@@ -32,8 +32,10 @@
   the last stretch says what happens in the long run.
 - A factor that can't be split doesn't prevent an answer if the whole of it cancels.
 - Coefficients and starting values may have pi and square roots in them, but not e or sin(1).
-- Products and quotients go from left to right, so `1/2t` is half of t. `2e-3` is 0.002. `e^-2t` is
-  refused as ambiguous. Brackets and signs may be nested about 200 deep.
+- Products and quotients go from left to right, so `1/2t` is half of t. `2e-3` is 0.002. Brackets
+  and signs may be nested about 200 deep.
+- If the exponent of e is a number with no brackets, it has to end its product. So `e^-2t`, `e^-2*t`,
+  `e^-1/2t` and `e^1/2` are refused as ambiguous.
 - The working begins with the problem as it was read: unknown on the left, highest derivative positive.
 - Sines and cosines of multiples of pi/12 are worked out, and others such as cos(pi/5) are left as they
   are. So an answer can have terms that cancel, as evenly spaced waves do, or 4 cos(pi/5) and

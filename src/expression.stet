@@ -57,8 +57,9 @@ fn parse_factor(edit input: Scanner, unknown: Str) -> Linear {
   exponent = parse_factor(edit input, unknown)
   if base != linear.euler() { return base.pow(exponent, at) }
 
-  // Read strictly, e^-2t is t/e^2, which is seldom what was meant.
-  if not is_bracketed and exponent.to_number() is not none and is_factor_next(edit input) {
+  // Read strictly, e^-2t and e^-1/2t are multiples of t, which is seldom what was meant.
+  product_goes_on = is_factor_next(edit input) or input.peek_byte() is some('*' | '/')
+  if not is_bracketed and exponent.to_number() is not none and product_goes_on {
     fail Mistake { at, message: "put this exponent in brackets, as in e^(-2t)" }
   }
 
