@@ -28,6 +28,11 @@ input=0
 for k in $(seq 8); do input="$input + sin(${k}pi t)/$k"; done
 "$PROGRAM" "y'' + y' + y = $input" "$(at_rest 2)" > out
 
+# Sixteen harmonics of a square wave of period 2. This takes about 3 seconds.
+input=0
+for k in $(seq 1 2 31); do input="$input + sin(${k}pi t)/$k"; done
+timeout 60 "$PROGRAM" "y'' + 3y' + y = $input" "$(at_rest 2)" > out
+
 # Sixty steps at pi/k, whose phases have every prime below 60 in them.
 input=1
 for k in $(seq 60); do input="$input + u(t - pi/$k)"; done
