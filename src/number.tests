@@ -93,3 +93,20 @@ test "a hidden square factor doesn't make unequal numbers equal" {
     expect hidden != other and other != hidden
   }
 }
+
+// Any input with many exponents in pi makes constants like this sum, whatever the system is.
+test "arithmetic on long fractions in pi is exact and prompt" {
+  set_time_limit(60s)
+  top = each(Number.whole(1), root(2))
+  damping = each(Number.whole(3), Number.ratio(1, 50))
+  var x = Number.whole(0)
+  for k in 1..=24 {
+    frequency = Number.pi().times(k)
+    resistance = frequency.pow(2).sub(Number.whole(1)).pow(2).add(frequency.mul(damping).pow(2))
+    x = x.add(top.div(resistance))
+  }
+
+  y = x.mul(Number.pi().add(Number.whole(1)))
+  expect y.sub(x) == x.mul(Number.pi())
+  expect y.div(x) == Number.pi().add(Number.whole(1))
+}
