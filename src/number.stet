@@ -5,6 +5,7 @@
 // zero only if nothing is left of it once like terms are collected.
 import big { Integer }
 import ./bounds
+import ./common_factor
 import ./field { Field }
 import ./polynomial { Polynomial }
 import ./rational { Rational }
@@ -70,7 +71,7 @@ pub Number is Field {
     }
 
     // Only a factor of both denominators can cancel.
-    common = @denominator.gcd(other.denominator)
+    common = common_factor.greatest(@denominator, other.denominator)
     mine = other.denominator.without(common)
     theirs = @denominator.without(common)
     total = in_lowest_terms(sum(scaled(@surds, mine), scaled(other.surds, theirs)), common)
@@ -264,7 +265,7 @@ fn in_lowest_terms(take surds: List<Surd>, take denominator: InPi) -> Number {
   if denominator.degree() == 0 { return Number { surds, denominator } }
 
   var common = copy denominator
-  for surd in surds { common = common.gcd(surd.multiplier) }
+  for surd in surds { common = common_factor.greatest(common, surd.multiplier) }
   Number {
     surds: surds.map(surd => Surd { ..surd, multiplier: surd.multiplier.without(common) }),
     denominator: denominator.without(common),
