@@ -80,3 +80,10 @@ test "an exponent that begins with a number is read whole or refused" (rest: Fac
 
   expect value == read("exp({exponent})")
 }
+
+test "a power of a power that's too large to count is refused" {
+  expect read("(((((t^1000)^1000)^1000)^1000)^1000)^1000") fails Mistake {
+    at: 37,
+    message: "this exponent is too large",
+  }
+}
