@@ -87,3 +87,25 @@ test "a power of a power that's too large to count is refused" {
     message: "this exponent is too large",
   }
 }
+
+type Exponent = Int where 1 <= it <= 40
+type Exponents = List<Exponent> where it.size <= 4
+
+test "powers of t add and multiply exactly, or are refused just when they don't fit" (
+  outer: Exponents,
+  is_switched: Bool,
+) {
+  var text = if is_switched { "t u(t - 1)" } else { "t" }, power = Integer.from_int(1)
+  for exponent in List.filled(24, Exponent(4)) + outer {
+    text = "({text})^{exponent}"
+    power = power.mul_int(exponent)
+  }
+
+  squared = if power.mul_int(2).to_int() is some(n) { Size.of(n) } else { none }
+  value = read("{text} * {text}") catch Mistake(mistake) {
+    expect squared is none and mistake.message == "this exponent is too large"
+    return
+  }
+
+  expect value.known.pieces[0].signal.terms[0].shape.power == squared
+}
