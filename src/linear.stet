@@ -49,6 +49,8 @@ pub fn Linear.neg(self) -> Linear {
 }
 
 pub fn Linear.mul(self, other: Linear, at: Size) -> Linear {
+  if Size.of(@highest_power() + other.highest_power()) is none { fail exponent_too_large(at) }
+
   known = @known.mul(other.known)
   if @is_known() and other.is_known() { return Linear { known } }
   if not @is_known() and not other.is_known() {
@@ -148,6 +150,11 @@ fn root_of(argument: Linear, at: Size) -> Linear {
 }
 
 fn Linear.is_known(self) -> Bool { @derivatives.is_zero() }
+
+// Returns the highest power of t in any term.
+fn Linear.highest_power(self) -> Size {
+  @known.pieces.flat_map(piece => piece.signal.terms.map(term => term.shape.power)).max() else 0
+}
 
 fn Linear.to_signal(self) -> Signal? {
   if @is_known() { @known.to_signal() } else { none }
