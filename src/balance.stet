@@ -20,6 +20,13 @@ pub fn without_balanced(f: Signal) -> Signal {
     }
   }
 
+  // No term is kept if its group comes to zero.
+  claim every term in result.terms {
+    any shape: Shape {
+      shape == unphased(term.shape) and not is_balanced(group_of(f, shape))
+    }
+  }
+
   balanced = balanced_shapes(f)
   f.filter(term => not balanced.any(shape => shape == unphased(term.shape)))
 }
@@ -27,6 +34,12 @@ pub fn without_balanced(f: Signal) -> Signal {
 // Returns the unphased shape of each group that comes to zero.
 fn balanced_shapes(f: Signal) -> List<Shape> {
   claim every shape in result { is_balanced(group_of(f, shape)) }
+  claim every term in f.terms {
+    any shape: Shape {
+      shape == unphased(term.shape)
+        and if is_balanced(group_of(f, shape)) { result.count_of(shape) > 0 }
+    }
+  }
 
   var shapes = List<Shape>()
   for term in f.terms { shapes.push_unique(unphased(term.shape)) }
