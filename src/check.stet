@@ -22,36 +22,37 @@ pub fn is_answer(problem: Problem, formulas: [Signal]) -> Bool {
   spec order = problem.order()
 
   // There's one formula for each stretch.
-  claim if result { formulas.size == stretches.size }
+  spec is_complete = formulas.size == stretches.size
 
   // The stretches are in order. Every switch begins one, so no switch is inside one.
-  claim if result {
-    every at in 1..stretches.size { stretches[at - 1].start.compare(stretches[at].start) < 0 }
+  spec is_in_order = every at in 1..stretches.size {
+    stretches[at - 1].start.compare(stretches[at].start) < 0
   }
 
   // Each formula satisfies the equation on its stretch.
-  claim if result {
-    every at, stretch in stretches {
-      left_side(problem, derivatives(formulas[at], order)) == input_from(problem, stretch.start)
-    }
+  spec satisfies = is_complete and every at, stretch in stretches {
+    left_side(problem, derivatives(formulas[at], order)) == input_from(problem, stretch.start)
   }
 
   // The first has the starting values.
-  claim if result {
-    every k, value in problem.starting_values {
-      derivatives(formulas[0], order)[k].at(Number.whole(0)) == signal.constant(value)
-    }
+  spec starts_right = is_complete and every k, value in problem.starting_values {
+    derivatives(formulas[0], order)[k].at(Number.whole(0)) == signal.constant(value)
   }
 
   // Neither the answer nor a derivative below the equation's order jumps at a switch.
-  claim if result {
-    every at in 1..stretches.size {
-      every k in 0..order {
-        derivatives(formulas[at], order)[k].at(stretches[at].start)
-          == derivatives(formulas[at - 1], order)[k].at(stretches[at].start)
-      }
+  spec never_jumps = is_complete and every at in 1..stretches.size {
+    every k in 0..order {
+      derivatives(formulas[at], order)[k].at(stretches[at].start)
+        == derivatives(formulas[at - 1], order)[k].at(stretches[at].start)
     }
   }
+
+  // A wrong answer fails, and a right one passes.
+  claim if result {
+    is_complete and is_in_order and satisfies and starts_right and never_jumps
+  }
+
+  claim if is_complete and is_in_order and satisfies and starts_right and never_jumps { result }
 
   formulas.size == problem.input.stretches().size
     and substitute(problem, formulas).all(each => each.holds())
