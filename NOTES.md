@@ -9,6 +9,17 @@
 - **Is a constant input on `y'' = 1` resonance?** Here it is: its exponent 0 matches the root 0. So is
   `e^(-t)` on `y' + y`, though the response fades. The report says whether it fades or grows.
 - **Are impulses wanted?** The spec names steps, ramps and waves, so `delta(t - 1)` is refused.
+- **Should `5e-2t`, `3e-t` and `e^-t/2` be refused?** Here they're 0.05 t, 3e minus t, and half of
+  `e^(-t)`, as the first line of the working shows. But an exponential that's pasted from a document
+  loses its superscript and looks just like the first two, and the third may mean `e^(-t/2)`.
+  Refusing them would also refuse `1e-3t` and `e^t/2`.
+- **Should every equation of order 2 be solved?** Here `y'' + 0.1y' + 4pi^2 y`, a damped spring tuned
+  to 1 Hz, gets "can't split", because its roots have pi under a square root. Solving it needs a wider
+  kind of exact number.
+- **Should it try harder to split a cubic that has pi or a square root in it?** Here
+  `y''' + pi y'' + y' + pi y = sin(t)` is refused, though the resonance step finds its roots ±i.
+- **Should there be a limit on size?** Here there's none, so a slip such as `1e99999999999` runs until
+  it's stopped. A limit would refuse it at once, and some large problems with it.
 
 ## Rules that must always hold
 
@@ -25,8 +36,8 @@
 ## Other rules
 
 - Every starting value has to be given, once, at t = 0. None is taken to be zero.
-- A step is on at the moment of its switch, so a stretch includes its start and not its end. A switch
-  at or before 0 has already happened, and one whose effects cancel makes no new stretch.
+- A stretch includes its start and not its end, so at t = 2, `u(t - 2)` is on and `u(2 - t)` is off. A
+  switch at or before 0 has already happened, and one whose effects cancel makes no new stretch.
 - Resonance is judged on each stretch, from the input that's on there.
 - Every stretch is separated into fading and lasting terms, by how they'd behave if it went on. Only
   the last stretch says what happens in the long run.

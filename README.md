@@ -31,10 +31,12 @@ exits with 1.
 With fractions for coefficients, it splits every product of linear and quadratic factors that have
 fractions for coefficients, and so every equation of order 1 or 2. It also splits some others, such
 as `s^4 + 1` and `s^2 + pi^2`. A root has to be made of fractions, pi and square roots of whole
-numbers, so `s^3 - 2` and `s^2 + s + pi^2` aren't split.
+numbers, so `s^3 - 2` and `s^2 + s + pi^2` aren't split. A refusal doesn't show that there are no such
+roots: it misses those of `s^3 + pi s^2 + s + pi`.
 
-A lecture's problem takes well under a second. There's no limit on size, but 200 switches take about
-15 seconds and print 12 MB, and a power such as `t^1000000` won't finish.
+A lecture's problem takes well under a second. There's no limit on size, but 20 harmonics of
+`sin(pi t)` take about 6 seconds, 200 switches take about 15 and print 12 MB, and a power such as
+`t^1000000` won't finish.
 
 ## How far to trust it
 
@@ -45,16 +47,16 @@ panics and prints no answer. So it's checked, and not proved, that the solver is
 **Proved,** for calls that return. Each line says where its proof stops.
 - No answer is printed without passing that check. The printing is only tested, and that includes the
   first lines of the answer, which are put together from the inverses and not from the checked formulas.
-- Formulas only pass if there's one for each stretch, each satisfies the equation there, the first has
+- Formulas pass just if there's one for each stretch, each satisfies the equation there, the first has
   the starting values, and neither the answer nor a derivative below the equation's order jumps at a
   switch. The proof takes on trust the differentiating, evaluating, adding and comparing of formulas,
   and the adding up of the equation's two sides. Those are only tested, and the solver shares most of
-  that arithmetic. That a right answer passes is only tested too.
+  that arithmetic. The check is given the equation as it was read, so it can't catch a misreading.
 - The stretches run from 0 with no gap and no end, and a new one begins just at each of the input's
   switches. That they're in order is checked on every run.
 - The exponents found to be resonant are just those whose factor divides the characteristic polynomial
   with no remainder, among the terms of the input that don't cancel. None is found twice. A term is
-  only left out if its group of waves is found to come to zero. That finding, the division, and giving
+  left out just if its group of waves is found to come to zero. That finding, the division, and giving
   the search the input of each stretch are only tested.
 - Every term of an answer goes into exactly one of the fading and lasting parts, by whether its rate
   is negative. Finding the sign of a rate is only tested.
