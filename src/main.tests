@@ -116,3 +116,20 @@ test "so do three steps whose heights are in the golden ratio" with scenarios {
     expect working.contains("y settles at (3 - sqrt(5))/2.")
   })
 }
+
+test "a stated problem with e in it gets the same working when it's typed back in" with scenarios {
+  input = each(
+    "3*e - t",
+    "2*e + 3*t",
+    "3 - 2*e",
+    "e*t/2 + e*pi*sin(t)",
+    "2*e*u(t - 1)*(t - 1)",
+    "exp(t)/2 + exp(-t/2)/pi",
+    "5e-2*t + 1e3*(t - 1)*u(t - 1)",
+  )
+  with_tool(() => {
+    first = laplace("y' + y = {input}", "y(0) = 1e3")
+    stated = first.stdout.lines()
+    expect first.exit_code == 0 and laplace(stated[1].trim(), stated[2].trim()) == first
+  })
+}
