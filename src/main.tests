@@ -133,3 +133,15 @@ test "a stated problem with e in it gets the same working when it's typed back i
     expect first.exit_code == 0 and laplace(stated[1].trim(), stated[2].trim()) == first
   })
 }
+
+test "3e-t is refused, and not solved as 3e minus t" with scenarios {
+  (input, column) = each(("3e-t", 1), ("et", 0), ("1 + e(-2t)", 4), ("e-(t-1)", 0))
+  with_tool(() => {
+    message =
+      "this e is ambiguous. Write an exponential as in 3e^(-t), or the constant as in 3e - t or e*t"
+    expect laplace("y' + y = {input}", "y(0) = 0") == CommandResult {
+      exit_code: 2,
+      stderr: "laplace: {message}\n  y' + y = {input}\n           {" ".repeat(column)}^\n",
+    }
+  })
+}
