@@ -45,3 +45,33 @@ test "damaged text is read or refused, with a place that's inside it" (position:
 test "an unknown called E isn't read as a power of ten" {
   expect parse("E' + 2E+3 = 0", ["E(0) = 0"]) == parse("E' + 2*E = -3", ["E(0) = 0"])
 }
+
+// Each place where an expression can stand is marked with a #. Times 0, any of them fits anywhere.
+table Spot    | equation: Str        | conditions: Str {
+  input       | "y' + y = #"         | "y(0) = 0"
+  later_term  | "y' + y = 1 - # + t" | "y(0) = 0"
+  left_side   | "# + y' = y"         | "y(0) = 0"
+  switched    | "y' = u(t - 1) (#)"  | "y(0) = 0"
+  coefficient | "(1 + 0(#)) y' = 1"  | "y(0) = 0"
+  argument    | "y' = sin(t + 0(#))" | "y(0) = 0"
+  exponent    | "y' = e^(t + 0(#))"  | "y(0) = 0"
+  divisor     | "y' = t/(2 + 0(#))"  | "y(0) = 0"
+  value       | "y' = 1"             | "y(0) = 0(#)"
+  time        | "y' = 1"             | "y(0(#)) = 1"
+}
+
+fn Spot.complaint_about(self, text: Str) -> Text {
+  complaint(@equation.replace("#", text), @conditions.replace("#", text))
+}
+
+test "an exponential that has lost its superscript is refused, wherever it stands" {
+  spot = each(Spot.all)
+  for before in ["", "3", "2.5 ", "t", "pi*", "sin(t)"] {
+    for sign in ["", "+", "-", "−"] {
+      for size in ["t", "t/2", "πt", "sqrt(2)t", "(2t)", "(t - 1)"] {
+        expect spot.complaint_about("{before}e{sign}{size}").contains("ambiguous")
+        expect spot.complaint_about("{before}e^({sign}{size})") == "accepted"
+      }
+    }
+  }
+}
