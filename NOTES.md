@@ -45,6 +45,7 @@
 - Coefficients and starting values may have pi and square roots in them, but not e or sin(1).
 - Products and quotients go from left to right, so `1/2t` is half of t. `2e-3` is 0.002. Brackets
   and signs may be nested about 200 deep.
+- A word that isn't known, such as `erf`, is named as that, and its e isn't called ambiguous.
 - If the exponent of e is a number with no brackets, it has to end its product. So `e^-2t`, `e^-2*t`,
   `e^-1/2t` and `e^1/2` are refused as ambiguous.
 - The working begins with the problem as it was read: unknown on the left, highest derivative positive.

@@ -28,6 +28,16 @@ It exits with 0 for an answer, and with 2 for a mistake in what was typed. If it
 denominator, as for `y''' + y' + y = 1`, it prints the working up to there, names the factor and
 exits with 1.
 
+An exponential that's lost its superscript or its brackets could be read as something else, so it's
+refused as a mistake in typing, wherever it stands. A pasted − counts as a minus sign.
+
+| Refused | As in | For the exponential, write | Otherwise, write |
+|-|-|-|-|
+| The constant e, with no `^`, followed with no space by `+`, `-`, a letter or `(` | `3e-t`, `et`, `e(-2t)` | `3e^(-t)` | `3e - t`, `e*t` |
+
+A paste with a space in it, such as `3e -t`, is still read as it stands. So look at the working's
+first line, which states the problem as it was read.
+
 With fractions for coefficients, it splits every product of linear and quadratic factors that have
 fractions for coefficients, and so every equation of order 1 or 2. It also splits some others, such
 as `s^4 + 1` and `s^2 + pi^2`. A root has to be made of fractions, pi and square roots of whole

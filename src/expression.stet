@@ -90,7 +90,7 @@ fn parse_atom(edit input: Scanner, unknown: Str) -> Linear {
 
   if input.eat("pi") { return linear.of_number(Number.pi()) }
   if input.eat("t") { return linear.time() }
-  if input.eat("e") { return linear.euler() }
+  if input.peek_byte() == 'e' { return parse_euler(edit input, unknown) }
   if input.eat(unknown) { return parse_derivative(edit input, unknown) }
   if next is some(byte) and byte.is_letter() { fail unknown_name(edit input, unknown) }
 
@@ -103,6 +103,23 @@ fn parse_bracketed(edit input: Scanner, unknown: Str) -> Linear {
   if not input.eat_token(")") { fail Mistake { at: input.offset(), message: "expected )" } }
 
   inside
+}
+
+// A pasted exponential loses its superscript, so 3e-t may be 3e^(-t) as well as 3e - t.
+fn parse_euler(edit input: Scanner, unknown: Str) -> Linear {
+  at = input.offset()
+  _ = input.eat("e")
+
+  // If another letter follows, this is a word that isn't known, such as erf.
+  names = Function.all.map(function => function.written) + ["pi", "t", "e", unknown]
+  if input.peek_byte() is some('+' | '-' | '(') or names.any(name => input.rest.starts_with(name)) {
+    fail Mistake {
+      at,
+      message: "this e is ambiguous. Write an exponential as in 3e^(-t), or the constant as in 3e - t or e*t",
+    }
+  }
+
+  linear.euler()
 }
 
 // Reads what follows the unknown's letter: its primes, and perhaps "(t)".

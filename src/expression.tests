@@ -41,13 +41,23 @@ test "a mistake is located" {
 }
 
 test "a word that isn't known is named in full" {
-  word = each("delta", "tan", "Heaviside", "unit")
+  word = each("delta", "tan", "Heaviside", "unit", "erf", "tent")
   _ = read("2 {word}(t - 1)") catch Mistake(mistake) {
     expect mistake.at == 2 and mistake.message.starts_with("\"{word}\" isn't known")
     return
   }
 
   panic("{word} was accepted")
+}
+
+test "the constant e may not run into any name" {
+  name = each("t", "e", "pi", "y", "sin(t)", "exp(t)", "u(t - 1)", "H(t - 1)")
+  _ = read("2e{name}") catch Mistake(mistake) {
+    expect mistake.at == 1 and mistake.message.contains("ambiguous")
+    return
+  }
+
+  panic("e{name} was accepted")
 }
 
 test "e^-2t is refused when it's written with a fraction or a star too" {
