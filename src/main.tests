@@ -145,3 +145,19 @@ test "3e-t is refused, and not solved as 3e minus t" with scenarios {
     }
   })
 }
+
+test "5e-2t is refused, and not solved as a ramp" with scenarios {
+  input = each("5e-2t", "5e-2(t-1) u(t-1)")
+  with_tool(() => {
+    message = "this e is ambiguous. Write an exponential as in 5e^(-2t), or a multiple as in 5e-2 t or 5e-2*t"
+    expect laplace("y' + y = {input}", "y(0) = 0") == CommandResult {
+      exit_code: 2,
+      stderr: "laplace: {message}\n  y' + y = {input}\n            ^\n",
+    }
+
+    expect laplace("y'' + 4y = 5e−2t", "y(0) = 0, y'(0) = 0") == CommandResult {
+      exit_code: 2,
+      stderr: "laplace: {message}\n  y'' + 4y = 5e-2t\n              ^\n",
+    }
+  })
+}
