@@ -147,6 +147,13 @@ fn parse_decimal(edit input: Scanner) -> Number {
     is_negative = not ahead.eat("+") and ahead.eat("-")
     exponent = ahead.eat_while(digits)
     if not exponent.is_empty() {
+      if ahead.peek_byte() is some('t' | '(') {
+        fail Mistake {
+          at: input.offset(),
+          message: "this e is ambiguous. Write an exponential as in 5e^(-2t), or a multiple as in 5e-2 t or 5e-2*t",
+        }
+      }
+
       places = exponent.to_int() else fail linear.exponent_too_large(at)
       scale = power_of_ten(Size.of(places) else fail linear.exponent_too_large(at))
       if is_negative { scale = scale.inverse() }
