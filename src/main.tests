@@ -161,3 +161,14 @@ test "5e-2t is refused, and not solved as a ramp" with scenarios {
     }
   })
 }
+
+test "e^-t/2 is refused, and not solved as half of e^(-t)" with scenarios {
+  (input, column) = each(("e^-t/2", 2), ("e^t/2", 2), ("u(t-1) e^-(t-1) / 2", 9))
+  with_tool(() => {
+    message = "put this exponent in brackets, as in e^(-2t)"
+    expect laplace("y' + y = {input}", "y(0) = 0") == CommandResult {
+      exit_code: 2,
+      stderr: "laplace: {message}\n  y' + y = {input}\n           {" ".repeat(column)}^\n",
+    }
+  })
+}
