@@ -87,3 +87,17 @@ test "so is one whose coefficient and rate run together into a number" (rate: u8
     }
   }
 }
+
+test "an exponent with a divisor needs its brackets, wherever it stands" {
+  spot = each(Spot.all)
+  for power in ["e^", "3e ^ ", "1/e^", "(e)^"] {
+    for top in ["t", "-t", "+t", "−t", "-(t - 1)", "- (2t)", "t^1", "2", "-pi"] {
+      for bottom in ["/2", " / 2", " /pi", "/ (1 + sqrt(2))"] {
+        expect spot.complaint_about("{power}{top}{bottom}")
+          == "put this exponent in brackets, as in e^(-2t)"
+        expect spot.complaint_about("{power}({top}{bottom})") == "accepted"
+        expect spot.complaint_about("{power}({top}){bottom}") == "accepted"
+      }
+    }
+  }
+}
