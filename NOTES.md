@@ -9,10 +9,6 @@
 - **Is a constant input on `y'' = 1` resonance?** Here it is: its exponent 0 matches the root 0. So is
   `e^(-t)` on `y' + y`, though the response fades. The report says whether it fades or grows.
 - **Are impulses wanted?** The spec names steps, ramps and waves, so `delta(t - 1)` is refused.
-- **Should `5e-2t`, `3e-t` and `e^-t/2` be refused?** Here they're 0.05 t, 3e minus t, and half of
-  `e^(-t)`, as the first line of the working shows. But an exponential that's pasted from a document
-  loses its superscript and looks just like the first two, and the third may mean `e^(-t/2)`.
-  Refusing them would also refuse `1e-3t` and `e^t/2`.
 - **Should every equation of order 2 be solved?** Here `y'' + 0.1y' + 4pi^2 y`, a damped spring tuned
   to 1 Hz, gets "can't split", because its roots have pi under a square root. Solving it needs a wider
   kind of exact number.
@@ -32,6 +28,9 @@
 5. The fading and lasting parts add up to the answer. All of the first dies away, and none of the
    second does.
 6. Every line of the working is true as it's printed, so I can hand it to students.
+7. An input with one of README.md's three ambiguous forms in it never gets an answer, wherever in it
+   the form stands. Those rules change the working of no other input.
+8. The problem as the working first states it can be typed back in, and gets the same working.
 
 ## Other rules
 
@@ -48,6 +47,7 @@
 - A word that isn't known, such as `erf`, is named as that, and its e isn't called ambiguous.
 - If the exponent of e is a number with no brackets, it has to end its product. So `e^-2t`, `e^-2*t`,
   `e^-1/2t` and `e^1/2` are refused as ambiguous.
+- The rules on exponents of e hold however the base is written, so `exp(1)^t/2` is refused too.
 - The working begins with the problem as it was read: unknown on the left, highest derivative positive.
 - Sines and cosines of multiples of pi/12 are worked out, and others such as cos(pi/5) are left as they
   are. So an answer can have terms that cancel, as evenly spaced waves do, or 4 cos(pi/5) and

@@ -35,6 +35,7 @@ refused as a mistake in typing, wherever it stands. A pasted − counts as a min
 |-|-|-|-|
 | The constant e, with no `^`, followed with no space by `+`, `-`, a letter or `(` | `3e-t`, `et`, `e(-2t)` | `3e^(-t)` | `3e - t`, `e*t` |
 | A number written with e, followed with no space by `t` or `(` | `5e-2t`, `5e-2(t - 1)`, `sin(1e3t)` | `5e^(-2t)` | `5e-2 t`, `5e-2*t` |
+| An exponent of e that doesn't begin with `(`, followed by `/`, with or without spaces | `e^-t/2`, `e^-(t - 1) / 2` | `e^(-t/2)` | `e^(-t)/2` |
 
 A paste with a space in it, such as `3e -t`, is still read as it stands. So look at the working's
 first line, which states the problem as it was read.

@@ -57,9 +57,11 @@ fn parse_factor(edit input: Scanner, unknown: Str) -> Linear {
   exponent = parse_factor(edit input, unknown)
   if base != linear.euler() { return base.pow(exponent, at) }
 
-  // Read strictly, e^-2t and e^-1/2t are multiples of t, which is seldom what was meant.
-  product_goes_on = is_factor_next(edit input) or input.peek_byte() is some('*' | '/')
-  if not is_bracketed and exponent.to_number() is not none and product_goes_on {
+  // Read strictly, e^-2t is a multiple of t and e^-t/2 is half of e^-t, which may not be meant.
+  next = input.skip_to_token()
+  is_multiplied = next == '*' or is_factor_next(edit input)
+  may_go_on = next == '/' or (is_multiplied and exponent.to_number() is not none)
+  if not is_bracketed and may_go_on {
     fail Mistake { at, message: "put this exponent in brackets, as in e^(-2t)" }
   }
 
