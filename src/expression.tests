@@ -120,3 +120,67 @@ test "powers of t add and multiply exactly, or are refused just when they don't 
 
   expect value.known.pieces[0].signal.terms[0].shape.power == squared
 }
+
+test "what only looks like an ambiguous form is read as it stands" {
+  (text, meaning) = each(
+    ("3e - t", "3*exp(1) - t"),
+    ("3e -t", "3*exp(1) - t"),
+    ("e sin(t)", "exp(1)*sin(t)"),
+    ("e*t", "exp(1)*t"),
+    ("e ^t", "exp(t)"),
+    ("2e+3", "2000"),
+    ("5e-2 t", "t/20"),
+    ("5e-2*t", "t/20"),
+    ("5e-2pi t", "pi*t/20"),
+    ("1e-3y'", "y'/1000"),
+    ("y/1e-4", "10000*y"),
+    ("e^-t sin(t)/2", "exp(-t)*sin(t)/2"),
+    ("e^(-t)/2", "exp(-t)/2"),
+    ("e^ (-t) / 2", "exp(-t)/2"),
+  )
+  expect read(text) == read(meaning)
+}
+
+// What an expression ends with, as far as the rules on ambiguous forms care.
+type Ending = constant_e | number_with_e | bare_exponent | other
+
+// README.md's three rules. `rest` is all that follows the ending.
+fn is_ambiguous(ending: Ending, rest: Str) -> Bool {
+  match ending {
+    :constant_e => rest[0] is '+' | '-' | '(' or rest[0].is_letter()
+    :number_with_e => rest[0] is 't' | '('
+    :bare_exponent => rest.trim_start().starts_with("/")
+    :other => false
+  }
+}
+
+fn reading(text: Str) -> Linear? {
+  value = read(text) catch _ { return none }
+  value
+}
+
+test "two operands are read as if each had brackets, unless they make an ambiguous form" {
+  (left, ending) = each(
+    ("e", Ending.constant_e),
+    ("3e", Ending.constant_e),
+    ("t e", Ending.constant_e),
+    ("5e-2", Ending.number_with_e),
+    ("1e3", Ending.number_with_e),
+    ("e^t", Ending.bare_exponent),
+    ("e^-(t - 1)", Ending.bare_exponent),
+    ("e^(-t)", Ending.other),
+    ("exp(t)", Ending.other),
+    ("(e)", Ending.other),
+    ("(5e-2)", Ending.other),
+    ("0.05", Ending.other),
+    ("t^2", Ending.other),
+  )
+  for joint in ["", " ", "*", " * ", "/", " /", "/ ", "+", "+ ", " +", "-", "- ", " -", " - "] {
+    operator = if joint.is_blank() { "*" } else { joint }
+    for right in ["t", "pi", "e", "e^t", "y'", "sqrt(2)", "u(t - 1)", "(2)", "(t - 1)"] {
+      rest = joint + right
+      bracketed = reading("({left}){operator}({right})")
+      expect reading(left + rest) == if is_ambiguous(ending, rest) { none } else { bracketed }
+    }
+  }
+}

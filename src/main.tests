@@ -172,3 +172,15 @@ test "e^-t/2 is refused, and not solved as half of e^(-t)" with scenarios {
     }
   })
 }
+
+const small_numbers_working: [u8] = embed "../test/small_numbers.out"
+const constant_e_working: [u8] = embed "../test/constant_e.out"
+
+test "with a space, 5e-2 t and 3e - t get their whole workings" with scenarios {
+  with_tool(() => {
+    expect laplace("1e-3y' + y = 5e-2 t", "y(0) = 0")
+      == CommandResult { stdout: small_numbers_working.utf8_lossy() }
+    expect laplace("y' + y = 3e - t", "y(0) = 0")
+      == CommandResult { stdout: constant_e_working.utf8_lossy() }
+  })
+}
