@@ -2,20 +2,9 @@
 
 ## Open questions about the spec
 
-- **What is "the lasting part"?** Here a term fades if its exponential has a negative rate, and
-  every other term lasts. So an undamped spring's free oscillation lasts, and so does a growing
-  exponential, though both come from the starting values. This isn't the split into complementary
-  function and particular integral.
-- **Is a constant input on `y'' = 1` resonance?** Here it is: its exponent 0 matches the root 0. So is
-  `e^(-t)` on `y' + y`, though the response fades. The report says whether it fades or grows.
-- **Are impulses wanted?** The spec names steps, ramps and waves, so `delta(t - 1)` is refused.
-- **Should every equation of order 2 be solved?** Here `y'' + 0.1y' + 4pi^2 y`, a damped spring tuned
-  to 1 Hz, gets "can't split", because its roots have pi under a square root. Solving it needs a wider
-  kind of exact number.
-- **Should it try harder to split a cubic that has pi or a square root in it?** Here
-  `y''' + pi y'' + y' + pi y = sin(t)` is refused, though the resonance step finds its roots ±i.
-- **Should there be a limit on size?** Here there's none, so a slip such as `1e99999999999` runs until
-  it's stopped. A limit would refuse it at once, and some large problems with it.
+- **Should `5e-2πt`, `5e-1/2t` and `e^t-1` be refused too?** They have none of the three ambiguous
+  forms, so here they're 0.05 pi t, t/4 and `e^t` minus 1. But they may mean `5e^(-2pi t)`,
+  `5e^(-t/2)` and `e^(t - 1)`.
 
 ## Rules that must always hold
 
@@ -33,6 +22,20 @@
 8. The problem as the working first states it can be typed back in, and gets the same working.
 
 ## Other rules
+
+The owner has settled these.
+
+- The lasting part is every term that doesn't decay. So an undamped spring's free oscillation lasts,
+  and so does a growing exponential, though both come from the starting values.
+- Any exact match is resonance, even at 0, as for `y'' = 1`, or where the response fades, as for
+  `y' + y = e^(-t)`. The report says whether it fades or grows.
+- Impulses, such as `delta(t - 1)`, are refused for now.
+- `y'' + 0.1y' + 4pi^2 y` and `y''' + pi y'' + y' + pi y` may stay unsplit, since I'm told so and
+  README.md gives the limit.
+- There's no limit on size, so a slip such as `1e99999999999` runs until it's stopped. The search for
+  cancelling waves needn't be rewritten, though it's slow for phases with many primes in them.
+
+The rest are the program's own choices.
 
 - Every starting value has to be given, once, at t = 0. None is taken to be zero.
 - A stretch includes its start and not its end, so at t = 2, `u(t - 2)` is on and `u(2 - t)` is off. A

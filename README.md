@@ -28,8 +28,8 @@ It exits with 0 for an answer, and with 2 for a mistake in what was typed. If it
 denominator, as for `y''' + y' + y = 1`, it prints the working up to there, names the factor and
 exits with 1.
 
-An exponential that's lost its superscript or its brackets could be read as something else, so it's
-refused as a mistake in typing, wherever it stands. A pasted − counts as a minus sign.
+An exponential that's lost its superscript or its brackets could be read as something else. So these
+three forms are refused as mistakes in typing, wherever they stand. A pasted − counts as a minus sign.
 
 | Refused | As in | For the exponential, write | Otherwise, write |
 |-|-|-|-|
@@ -37,8 +37,9 @@ refused as a mistake in typing, wherever it stands. A pasted − counts as a min
 | A number written with e, followed with no space by `t` or `(` | `5e-2t`, `5e-2(t - 1)`, `sin(1e3t)` | `5e^(-2t)` | `5e-2 t`, `5e-2*t` |
 | An exponent of e that doesn't begin with `(`, followed by `/`, with or without spaces | `e^-t/2`, `e^-(t - 1) / 2` | `e^(-t/2)` | `e^(-t)/2` |
 
-A paste with a space in it, such as `3e -t`, is still read as it stands. So look at the working's
-first line, which states the problem as it was read.
+A paste with a space in it, such as `3e -t`, is still read as it stands, and so are `5e-2πt` and
+`5e-1/2t`. So look at the working's first line, which states the problem as it was read. That problem
+can be typed back in, and gets the same working.
 
 With fractions for coefficients, it splits every product of linear and quadratic factors that have
 fractions for coefficients, and so every equation of order 1 or 2. It also splits some others, such
@@ -86,5 +87,7 @@ panics and prints no answer. So it's checked, and not proved, that the solver is
   compares the printed equations with numerical integration, and works out for itself the resonance,
   which terms fade and what happens in the long run. It also reads refusals, and fails if a step is
   missing. It uses floating point, so the near misses that are too fine for that are in the other tests.
+- The three ambiguous forms are refused, in the equation and in the starting values, and what only
+  looks like them is read as it stands. The stated problem reads back the same.
 - The arithmetic that the check trusts is compared with floating point, and generated wrong answers
   have to fail the check.
