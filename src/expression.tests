@@ -36,6 +36,7 @@ test "a mistake is located" {
   expect read("2 tan(t)") fails Mistake { at: 2, .. }
   expect read("t^0.5") fails Mistake { at: 2, .. }
   expect read("sin(t^2)") fails Mistake { at: 0, .. }
+  expect read("5e0t") fails Mistake { at: 1, .. }
   expect read("sin(1e3t)") fails Mistake { at: 5, .. }
   expect read("1e99999999999999999999") fails Mistake { at: 0, .. }
   expect read("(".repeat(5000)) fails TooDeep {}
