@@ -2,15 +2,15 @@
 
 ## Open questions about the spec
 
-- **Should `5e-2πt`, `5e-1/2t` and `e^t-1` be refused too?** They have none of the three ambiguous
-  forms, so here they're 0.05 pi t, t/4 and `e^t` minus 1. But they may mean `5e^(-2pi t)`,
-  `5e^(-t/2)` and `e^(t - 1)`.
+- **Should an impulse of zero strength be mentioned in steps 1 and 9?** Here `t delta(t)` is stated
+  and shown to be 0 in step 2, and otherwise counts as no impulse. So step 1 doesn't say when the
+  starting values hold, and the check has its usual lines.
 
 ## Rules that must always hold
 
 1. An answer satisfies my equation exactly, on every stretch between switches.
 2. An answer has my starting values, and doesn't jump at a switch: it and its derivatives below the
-   equation's order carry straight on.
+   equation's order carry straight on. Rule 9 is the one exception.
 3. Resonance is reported when an exponent of the input is exactly a root of the system, and never
    for a near miss.
 4. If a denominator can't be split, I'm told so and get no answer. Nothing is ever rounded.
@@ -20,6 +20,10 @@
 7. An input with one of README.md's three ambiguous forms in it never gets an answer, wherever in it
    the form stands. Those rules change the working of no other input.
 8. The problem as the working first states it can be typed back in, and gets the same working.
+9. At each impulse, the derivative one below the equation's order jumps by exactly the strength
+   divided by the leading coefficient. It jumps nowhere else, and no lower derivative ever jumps. No
+   answer is printed unless it has passed a check of that.
+10. The rules on impulses change the working of no problem that has none.
 
 ## Other rules
 
@@ -29,7 +33,13 @@ The owner has settled these.
   and so does a growing exponential, though both come from the starting values.
 - Any exact match is resonance, even at 0, as for `y'' = 1`, or where the response fades, as for
   `y' + y = e^(-t)`. The report says whether it fades or grows.
-- Impulses, such as `delta(t - 1)`, are refused for now.
+- An impulse after 0 begins a new stretch, unless the total strength at that time is zero.
+- An impulse has no exponent, so it's never resonance, even when blows are timed to the swing.
+- The stated problem has one impulse for each time, after the other terms and in order of time, with
+  the factor that's on at that time still a function of t. Step 2 takes the impulses last.
+- The check gives each jump, and the impulse that it puts in the leading term, from the answer's
+  formulas and, at 0, the starting value.
+- `5e-2πt`, `5e-1/2t` and `e^t-1` aren't refused. They're 0.05 pi t, t/4 and `e^t` minus 1.
 - `y'' + 0.1y' + 4pi^2 y` and `y''' + pi y'' + y' + pi y` may stay unsplit, since I'm told so and
   README.md gives the limit.
 - There's no limit on size, so a slip such as `1e99999999999` runs until it's stopped. The search for
@@ -40,7 +50,13 @@ The rest are the program's own choices.
 - Every starting value has to be given, once, at t = 0. None is taken to be zero.
 - A stretch includes its start and not its end, so at t = 2, `u(t - 2)` is on and `u(2 - t)` is off. A
   switch at or before 0 has already happened, and one whose effects cancel makes no new stretch.
-- Resonance is judged on each stretch, from the input that's on there.
+- Resonance is judged on each stretch, from the input that's on there. So it's reported again after
+  an impulse.
+- A misplaced impulse is refused even if it would be dropped or come to zero, as in
+  `delta(t + 1) y` or `y(0) = 0 delta(t)`.
+- An impulse whose factor is zero for every t, as in `u(2 - t) delta(t - 2)`, isn't stated.
+- A strength whose terms cancel, such as 4 cos(pi/5) - 1 - sqrt(5), is zero.
+- A strength such as 1 + sin(1) is transformed a term at a time, as a step's height is.
 - Every stretch is separated into fading and lasting terms, by how they'd behave if it went on. Only
   the last stretch says what happens in the long run.
 - A factor that can't be split doesn't prevent an answer if the whole of it cancels.
