@@ -1,4 +1,5 @@
-// Signals that switch on partway. Only times from 0 onward matter.
+// Signals that switch on partway, and impulses. Only times from 0 onward matter.
+import ./balance
 import ./field { Field }
 import ./number { Number }
 import ./signal { Signal }
@@ -6,14 +7,17 @@ import ./signal { Signal }
 // Stands for u(t - start) * signal, where u is the unit step.
 pub data Piece { start: Number, signal: Signal }
 
-// A sum of pieces. They're in order of start, and no two start together. None is zero or starts
-// before 0.
-pub type Switched { pub readonly pieces: List<Piece> }
+// Stands for delta(t - time) * factor, where delta is the unit impulse.
+pub data Impulse { time: Number, factor: Signal }
+
+// A sum of pieces and impulses. Each list is in order of time, with no two at one time and none
+// before 0. No signal or factor is zero, though an impulse's strength may be.
+pub type Switched { pub readonly pieces: List<Piece>, pub readonly impulses: List<Impulse> }
 
 // The times from `start` up to, but not including, `end`. The last stretch has no end.
 pub data Stretch { start: Number, end: Number? }
 
-pub fn zero() -> Switched { Switched { pieces: [] } }
+pub fn zero() -> Switched { Switched { pieces: [], impulses: [] } }
 
 pub fn always(value: Signal) -> Switched { from(Number.whole(0), value) }
 
@@ -24,20 +28,37 @@ pub fn from(start: Number, value: Signal) -> Switched {
   single
 }
 
-pub fn Switched.is_zero(self) -> Bool { @pieces.is_empty() }
+// An impulse before 0 is dropped.
+pub fn impulse(time: Number, factor: Signal) -> Switched {
+  var single = zero()
+  if time.sign() >= 0 { single.collect_impulse(time, factor) }
+  single
+}
+
+// Returns the factor's value at the impulse's time, as a constant signal.
+pub fn Impulse.strength(self) -> Signal { balance.without_balanced(@factor.at(@time)) }
+
+pub fn Switched.is_zero(self) -> Bool { @pieces.is_empty() and @impulses.is_empty() }
 
 pub fn Switched.add(self, other: Switched) -> Switched {
   var total = copy self
   for piece in other.pieces { total.collect(piece.start, piece.signal) }
+  for each in other.impulses { total.collect_impulse(each.time, each.factor) }
   total
 }
 
 pub fn Switched.neg(self) -> Switched {
-  Switched { pieces: @pieces.map(piece => Piece { ..piece, signal: piece.signal.neg() }) }
+  Switched {
+    pieces: @pieces.map(piece => Piece { ..piece, signal: piece.signal.neg() }),
+    impulses: @impulses.map(each => Impulse { ..each, factor: each.factor.neg() }),
+  }
 }
 
-// The product of two pieces is off until the later one starts.
+// The product of two pieces is off until the later one starts. An impulse is multiplied by the
+// formula that's on at its time.
 pub fn Switched.mul(self, other: Switched) -> Switched {
+  require @impulses.is_empty() or other.impulses.is_empty()
+
   var product = zero()
   for left in @pieces {
     for right in other.pieces {
@@ -46,11 +67,21 @@ pub fn Switched.mul(self, other: Switched) -> Switched {
     }
   }
 
+  for each in @impulses {
+    product.collect_impulse(each.time, each.factor.mul(other.formula_from(each.time)))
+  }
+
+  for each in other.impulses {
+    product.collect_impulse(each.time, each.factor.mul(@formula_from(each.time)))
+  }
+
   product
 }
 
-// Returns none if anything switches after 0.
+// Returns none if there's an impulse, or anything switches after 0.
 pub fn Switched.to_signal(self) -> Signal? {
+  if not @impulses.is_empty() { return none }
+
   match @pieces {
     [] => signal.zero()
     [only] if only.start.is_zero() => only.signal
@@ -58,7 +89,7 @@ pub fn Switched.to_signal(self) -> Signal? {
   }
 }
 
-// Returns the stretches between switches, which cover all times from 0 onward.
+// Returns the stretches between switches and impulses, which cover all times from 0 onward.
 pub fn Switched.stretches(self) -> List<Stretch> {
   // The first begins at 0, each ends where the next begins, and the last never ends.
   claim result.size >= 1 and identical(result[0].start, Number.whole(0))
@@ -67,20 +98,30 @@ pub fn Switched.stretches(self) -> List<Stretch> {
     result[at - 1].end is some(end) and identical(end, result[at].start)
   }
 
-  // There's a new stretch at each switch after 0, and nowhere else.
-  claim identical(
+  // After 0, there's a new stretch at each switch, and at each impulse that has some strength and
+  // isn't at a switch. There's none anywhere else.
+  spec steps = @pieces.map(piece => piece.start).filter(start => not start.is_zero())
+  claim is_permutation(
     result[1..].map(stretch => stretch.start),
-    @pieces.map(piece => piece.start).filter(start => not start.is_zero()),
+    steps + @impulse_times().filter(time => not time.is_zero() and not steps.has(time)),
   )
 
   switches = @pieces.map(piece => piece.start).filter(start => not start.is_zero())
-  List.filled_by(switches.size + 1, at => Stretch {
-    start: if at == 0 { Number.whole(0) } else { switches[at - 1] },
-    end: if at < switches.size { switches[at] } else { none },
+  var starts =
+    switches + @impulse_times().filter(time => not time.is_zero() and not switches.has(time))
+  starts.sort_with((a, b) => a.compare(b) < 0)
+  List.filled_by(starts.size + 1, at => Stretch {
+    start: if at == 0 { Number.whole(0) } else { starts[at - 1] },
+    end: if at < starts.size { starts[at] } else { none },
   })
 }
 
-// Returns the formula that holds from this time until the next switch.
+// Returns the time of each impulse whose strength isn't zero.
+pub fn Switched.impulse_times(self) -> List<Number> {
+  @impulses.filter(each => not each.strength().is_zero()).map(each => each.time)
+}
+
+// Returns the formula that holds from this time until the next switch. It leaves out impulses.
 pub fn Switched.formula_from(self, time: Number) -> Signal {
   started = @pieces.partition_point(piece => piece.start.compare(time) <= 0)
   signal.sum(@pieces[..started].map(piece => piece.signal))
@@ -96,4 +137,16 @@ fn Switched.collect(edit self, start: Number, value: Signal) {
 
   @pieces[at].signal = @pieces[at].signal.add(value)
   if @pieces[at].signal.is_zero() { _ = @pieces.remove(at) }
+}
+
+fn Switched.collect_impulse(edit self, time: Number, factor: Signal) {
+  if factor.is_zero() { return }
+
+  at = @impulses.partition_point(each => each.time.compare(time) < 0)
+  if at == @impulses.size or @impulses[at].time != time {
+    return @impulses.insert(at, Impulse { time, factor })
+  }
+
+  @impulses[at].factor = @impulses[at].factor.add(factor)
+  if @impulses[at].factor.is_zero() { _ = @impulses.remove(at) }
 }

@@ -35,3 +35,50 @@ test "stretches run from 0, in order, and skip a switch that cancels" {
   ]
   expect input.to_signal() is none
 }
+
+// Here a step's height is an impulse's strength.
+fn of_blows(blows: [Step]) -> Switched {
+  var total = zero()
+  for blow in blows {
+    total = total.add(impulse(Number.whole(blow.start), signal.constant(Number.whole(blow.height))))
+  }
+
+  total
+}
+
+fn strength_at(blows: [Step], time: Int) -> Int {
+  blows.filter(blow => blow.start == time).sum(blow => blow.height)
+}
+
+test "impulses add up, and take the height of the steps that are on" (
+  blows: [Step],
+  steps: [Step],
+) {
+  expected = [0, 1, 2].filter_map(time => {
+    strength = Number.whole(strength_at(blows, time) * height_at(steps, time))
+    if strength.is_zero() { return none }
+    Impulse { time: Number.whole(time), factor: signal.constant(strength) }
+  })
+
+  product = of_blows(blows).mul(of_steps(steps))
+  expect product.impulses == expected and product.pieces.is_empty()
+  expect of_steps(steps).mul(of_blows(blows)) == product
+  expect product.add(product.neg()).is_zero()
+}
+
+test "a stretch begins just where there's a switch or an impulse" (blows: [Step], steps: [Step]) {
+  expected = [0, 1, 2].filter(time => {
+    time == 0 or strength_at(blows, time) != 0 or strength_at(steps, time) != 0
+  })
+
+  starts = of_blows(blows).add(of_steps(steps)).stretches().map(stretch => stretch.start)
+  expect starts == expected.map(time => Number.whole(time))
+}
+
+test "an impulse whose factor is zero at its time begins no stretch" {
+  (time, factor) = each(("1", "t - 1"), ("pi", "sin(t)"), ("pi/5", "4cos(t) - 1 - sqrt(5)"))
+  input =
+    impulse(samples.formula(time).to_number() else panic("it's a number"), samples.formula(factor))
+  expect input.impulses[0].strength().is_zero()
+  expect input.stretches().size == 1 and input.to_signal() is none
+}
