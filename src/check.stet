@@ -1,4 +1,5 @@
 // Checks an answer by differentiating it. This makes no use of transforms, roots or fractions.
+import ./balance
 import ./number { Number }
 import ./problem { Problem }
 import ./signal { Signal }
@@ -11,10 +12,18 @@ pub data Substitution {
   left_side: Signal,
   input: Signal,
 
-  // The values of the lower derivatives as the stretch begins, and what they have to be. On the
-  // first stretch that's the starting values, and later it's where the stretch before left off.
+  // The values of the lower derivatives as the stretch begins, and just before. On the first
+  // stretch those are the starting values, and later they're where the stretch before left off.
   values: List<Signal>,
-  required: List<Signal>,
+  before: List<Signal>,
+  jump: Jump?,  // there's one if the stretch begins with an impulse
+}
+
+// What the last of those derivatives does at an impulse.
+pub data Jump {
+  size: Signal,
+  leading_strength: Signal,  // of the impulse that the jump puts in the equation's leading term
+  input_strength: Signal,
 }
 
 pub fn is_answer(problem: Problem, formulas: [Signal]) -> Bool {
@@ -34,34 +43,69 @@ pub fn is_answer(problem: Problem, formulas: [Signal]) -> Bool {
     left_side(problem, derivatives(formulas[at], order)) == input_from(problem, stretch.start)
   }
 
-  // The first has the starting values.
-  spec starts_right = is_complete and every k, value in problem.starting_values {
-    derivatives(formulas[0], order)[k].at(Number.whole(0)) == signal.constant(value)
+  // Every impulse that has some strength begins a stretch, so none is inside one.
+  spec has_every_impulse = every impulse in problem.input.impulses {
+    strength_at(problem, impulse.time).is_zero()
+      or any stretch in stretches { stretch.start == impulse.time }
   }
 
-  // Neither the answer nor a derivative below the equation's order jumps at a switch.
-  spec never_jumps = is_complete and every at in 1..stretches.size {
+  // The first formula has the starting values. With an impulse at 0, the last of them jumps: the
+  // jump times the leading coefficient is the strength.
+  spec leading = problem.characteristic.coefficients[order]
+  spec starts_right = is_complete and every k, value in problem.starting_values {
+    after = derivatives(formulas[0], order)[k].at(Number.whole(0))
+    strength = strength_at(problem, Number.whole(0))
+    if k == order - 1 and not strength.is_zero() {
+      after.sub(signal.constant(value)).scale(leading) == strength
+    } else {
+      after == signal.constant(value)
+    }
+  }
+
+  // At a later impulse, the derivative one below the equation's order jumps in the same way. It
+  // doesn't jump at any other switch, and no lower derivative jumps at all.
+  spec jumps_right = is_complete and every at in 1..stretches.size {
     every k in 0..order {
-      derivatives(formulas[at], order)[k].at(stretches[at].start)
-        == derivatives(formulas[at - 1], order)[k].at(stretches[at].start)
+      before = derivatives(formulas[at - 1], order)[k].at(stretches[at].start)
+      after = derivatives(formulas[at], order)[k].at(stretches[at].start)
+      strength = strength_at(problem, stretches[at].start)
+      if k == order - 1 and not strength.is_zero() {
+        after.sub(before).scale(leading) == strength
+      } else {
+        after == before
+      }
     }
   }
 
   // A wrong answer fails, and a right one passes.
+  spec has_its_stretches = is_complete and is_in_order and has_every_impulse
   claim if result {
-    is_complete and is_in_order and satisfies and starts_right and never_jumps
+    has_its_stretches and satisfies and starts_right and jumps_right
   }
 
-  claim if is_complete and is_in_order and satisfies and starts_right and never_jumps { result }
+  claim if has_its_stretches and satisfies and starts_right and jumps_right { result }
 
   formulas.size == problem.input.stretches().size
+    and is_every_impulse_at_a_start(problem)
     and substitute(problem, formulas).all(each => each.holds())
+}
+
+fn is_every_impulse_at_a_start(problem: Problem) -> Bool {
+  stretches = problem.input.stretches()
+  problem.input.impulses.all(impulse => {
+    strength_at(problem, impulse.time).is_zero()
+      or stretches.any(stretch => stretch.start == impulse.time)
+  })
 }
 
 fn Substitution.holds(self) -> Bool {
   if @stretch.end is some(end) and @stretch.start.compare(end) >= 0 { return false }
 
-  @left_side == @input and @values == @required
+  if @left_side != @input { return false }
+
+  jump = @jump else return @values == @before
+  lower = @values.size - 1
+  @values[..lower] == @before[..lower] and jump.leading_strength == jump.input_strength
 }
 
 pub fn substitute(problem: Problem, formulas: [Signal]) -> List<Substitution> {
@@ -72,21 +116,36 @@ pub fn substitute(problem: Problem, formulas: [Signal]) -> List<Substitution> {
   chains = formulas.map(formula => derivatives(formula, order))
   List.filled_by(stretches.size, at => {
     start = stretches[at].start
+    values = List.filled_by(order, k => chains[at][k].at(start))
+    before = List.filled_by(order, k => {
+      if at == 0 {
+        signal.constant(problem.starting_values[k])
+      } else {
+        chains[at - 1][k].at(start)
+      }
+    })
+
+    jump = jump_at(problem, start, before[order - 1], values[order - 1])
     Substitution {
       stretch: stretches[at],
       derivatives: chains[at],
       left_side: left_side(problem, chains[at]),
       input: input_from(problem, start),
-      values: List.filled_by(order, k => chains[at][k].at(start)),
-      required: List.filled_by(order, k => {
-        if at == 0 {
-          signal.constant(problem.starting_values[k])
-        } else {
-          chains[at - 1][k].at(start)
-        }
-      }),
+      values,
+      before,
+      jump,
     }
   })
+}
+
+// Returns none if the input has no impulse at this time.
+fn jump_at(problem: Problem, time: Number, before: Signal, after: Signal) -> Jump? {
+  input_strength = strength_at(problem, time)
+  if input_strength.is_zero() { return none }
+
+  size = after.sub(before)
+  leading_strength = size.scale(problem.characteristic.coefficients[problem.order()])
+  Jump { size, leading_strength, input_strength }
 }
 
 // Returns f, f', f'' and so on, up to this order.
@@ -108,4 +167,10 @@ fn left_side(problem: Problem, chain: [Signal]) -> Signal {
 fn input_from(problem: Problem, time: Number) -> Signal {
   started = problem.input.pieces.filter(piece => piece.start.compare(time) <= 0)
   signal.sum(started.map(piece => piece.signal))
+}
+
+// For the same reason, this doesn't use `Impulse.strength`.
+fn strength_at(problem: Problem, time: Number) -> Signal {
+  here = problem.input.impulses.filter(impulse => impulse.time == time)
+  balance.without_balanced(signal.sum(here.map(impulse => impulse.factor)).at(time))
 }

@@ -32,6 +32,36 @@ test "an answer with a stretch too few or too many fails" {
   expect not accepts(["1 - cos(t)", "-2cos(t)", "-2cos(t)"])
 }
 
+// The problem is 2y'' + 2y = 6 delta(t - time), from y(0) = 1 and y'(0) = 0.
+fn accepts_after_blow(time: Str, formulas: [Str]) -> Bool {
+  spring = problem.parse("2y'' + 2y = 0", ["y(0) = 1, y'(0) = 0"])
+  is_answer(samples.struck(spring, time, "6"), formulas.map(text => samples.formula(text)))
+}
+
+test "at an impulse, the slope has to jump by the strength over the leading coefficient" {
+  size = each("3", "0", "6", "12", "-3", "3 + 1e-30")
+  expect accepts_after_blow("pi", ["cos(t)", "cos(t) + ({size}) sin(t - pi)"]) == (size == "3")
+  expect accepts_after_blow("0", ["cos(t) + ({size}) sin(t)"]) == (size == "3")
+}
+
+test "at an impulse, the value may not jump, with the slope or in its place" {
+  slope = each("3", "0")
+  expect not accepts_after_blow("pi", ["cos(t)", "-2cos(t) + {slope} sin(t - pi)"])
+  expect not accepts_after_blow("0", ["4cos(t) + {slope} sin(t)"])
+}
+
+test "an answer that misses an impulse, or takes it early, fails" {
+  expect not accepts_after_blow("pi", ["cos(t)"])
+  expect not accepts_after_blow("pi", ["cos(t) - 3sin(t)", "cos(t) - 3sin(t)"])
+}
+
+test "an impulse of zero strength allows no jump" {
+  step = problem.parse("y' = u(t - 1)", ["y(0) = 0"])
+  given = samples.struck(step, "1", "t - 1")
+  expect is_answer(given, [samples.formula("0"), samples.formula("t - 1")])
+  expect not is_answer(given, [samples.formula("0"), samples.formula("t")])
+}
+
 fn solution(problem: Problem) -> List<Signal> {
   :solved(answer) = solve.solve(problem).outcome else panic("it should split")
   answer.formulas

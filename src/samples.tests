@@ -93,6 +93,12 @@ pub fn formula(text: Str) -> Signal {
   problem.parse("y' = {text}", ["y(0) = 0"]).input.to_signal() else panic("it has a switch")
 }
 
+// Returns the problem with factor * delta(t - time) added to its input.
+pub fn struck(given: Problem, time: Str, factor: Str) -> Problem {
+  moment = formula(time).to_number() else panic("a time is a number")
+  Problem { ..given, input: given.input.add(switched.impulse(moment, formula(factor))) }
+}
+
 // Stands for y' + constant * y, or for y'' + middle * y' + constant * y.
 pub data SampleFactor { constant: Small, middle: Small? }
 
