@@ -1,5 +1,5 @@
 import ./field { Field }
-import ./samples { SampleProblem, SampleTerm }
+import ./samples { SamplePieces, SampleProblem, SampleTerm }
 import ./solve
 import ./switched
 
@@ -67,7 +67,7 @@ fn solution(problem: Problem) -> List<Signal> {
   answer.formulas
 }
 
-// A problem has only one solution, so the next two tests need no model of the check.
+// A problem has only one solution, so the next three tests need no model of the check.
 test "any term added to any one stretch fails" (sample: SampleProblem, term: SampleTerm) {
   error = samples.signal_of([term]).scale(Number.ratio(1, 10).pow(30))
   given = sample.exact()
@@ -79,10 +79,18 @@ test "any term added to any one stretch fails" (sample: SampleProblem, term: Sam
   }
 }
 
-// This still satisfies the equation everywhere, and is wrong in just one value at one moment.
 test "a jolt to any derivative, at the start or at any switch, fails" (sample: SampleProblem) {
   set_time_limit(120s)
-  given = sample.exact()
+  expect_jolts_to_fail(sample.exact())
+}
+
+test "so does a jolt at any impulse" (sample: SampleProblem, blows: SamplePieces) {
+  set_time_limit(120s)
+  expect_jolts_to_fail(sample.with_impulses(blows))
+}
+
+// A jolted answer still satisfies the equation everywhere, and is wrong in one value at one moment.
+fn expect_jolts_to_fail(given: Problem) {
   right = solution(given)
   for order in 0..given.order() {
     jolt = List.filled_by(given.order(), k => Number.whole(if k == order { 1 } else { 0 }))

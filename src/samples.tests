@@ -107,6 +107,10 @@ pub type SampleFactors = List<SampleFactor> where 1 <= it.size <= 2
 // The term switches on at halves/2, or at that many halves of pi.
 pub data SamplePiece { term: SampleTerm, halves: Power, is_in_pi: Bool }
 
+fn SamplePiece.time(self) -> Number {
+  (if @is_in_pi { Number.pi() } else { Number.whole(1) }).mul(Number.ratio(@halves, 2))
+}
+
 pub type SamplePieces = List<SamplePiece> where it.size <= 2
 
 pub data SampleProblem { factors: SampleFactors, pieces: SamplePieces, starting_values: [Small; 4] }
@@ -122,11 +126,19 @@ pub fn SampleProblem.exact(self) -> Problem {
 
   var input = switched.zero()
   for piece in @pieces {
-    unit = if piece.is_in_pi { Number.pi() } else { Number.whole(1) }
-    input =
-      input.add(switched.from(unit.mul(Number.ratio(piece.halves, 2)), signal_of([piece.term])))
+    input = input.add(switched.from(piece.time(), signal_of([piece.term])))
   }
 
   starting_values = @starting_values[..characteristic.degree()].map(n => Number.whole(n))
   Problem { unknown: "y", characteristic, input, starting_values }
+}
+
+// Each of `blows` adds an impulse at its time, with its term as the factor.
+pub fn SampleProblem.with_impulses(self, blows: [SamplePiece]) -> Problem {
+  var given = @exact()
+  for blow in blows {
+    given.input = given.input.add(switched.impulse(blow.time(), signal_of([blow.term])))
+  }
+
+  given
 }

@@ -8,7 +8,7 @@ import ./problem { Problem }
 import ./ratio { Ratio }
 import ./roots { Factorization, InS }
 import ./signal { Shape, Signal }
-import ./switched
+import ./switched { Impulse }
 import ./transform { Drive }
 
 // The transformed equation is characteristic * Y(s) - starting_terms = the input's transform.
@@ -54,7 +54,7 @@ pub fn solve(problem: Problem) -> Working {
   system = roots.factorize(problem.characteristic)
   drives = problem.input.pieces.flat_map(piece => transform.drives_of(piece))
   reciprocal = problem.characteristic.leading().inverse()
-  parts = right_side(starting_terms, drives)
+  parts = right_side(starting_terms, drives, problem.input.impulses)
     .map(part => Part { ..part, ratio: part.ratio.scale(reciprocal).divide(system) })
 
   outcome = match parts.first_where(part => not part.ratio.is_split()) {
@@ -67,21 +67,43 @@ pub fn solve(problem: Problem) -> Working {
 
 // Returns the parts of characteristic * Y(s). The starting values join the part that has no delay
 // and no weight.
-fn right_side(starting_terms: InS, drives: [Drive]) -> List<Part> {
+fn right_side(starting_terms: InS, drives: [Drive], impulses: [Impulse]) -> List<Part> {
   var parts = drives.map(drive => {
     Part { delay: drive.delay, weight: drive.weight, ratio: transform.of_signal(drive.g) }
   })
 
-  if starting_terms.is_zero() { return parts }
-
-  start = ratio.of(starting_terms)
-  if edit parts.first_where(part => part.is_plain()) is some(plain) {
-    plain.ratio = plain.ratio.add(start)
-  } else {
-    parts.insert(0, Part { delay: Number.whole(0), weight: Shape {}, ratio: start })
+  for impulse in impulses {
+    for term in impulse.strength().terms {
+      transformed = transform.of_impulse(term.coefficient)
+      collect(edit parts, Part { delay: impulse.time, weight: term.shape, ratio: transformed })
+    }
   }
 
+  start = ratio.of(starting_terms)
+  collect(edit parts, Part { delay: Number.whole(0), weight: Shape {}, ratio: start })
   parts
+}
+
+// Adds a part, and merges it with a like one. The parts are in order of delay, and of those with
+// the same delay, one with no weight comes first.
+fn collect(edit parts: List<Part>, take added: Part) {
+  if added.ratio.numerator.is_zero() { return }
+
+  if parts.find_where(part => part.delay == added.delay and part.weight == added.weight)
+      is some(like) {
+    parts[like].ratio = parts[like].ratio.add(added.ratio)
+
+    // An impulse at 0 can cancel the starting values.
+    if parts[like].ratio.numerator.is_zero() { _ = parts.remove(like) }
+    return
+  }
+
+  at = parts.partition_point(part => {
+    order = part.delay.compare(added.delay)
+    order < 0 or (order == 0 and added.weight != Shape {})
+  })
+
+  parts.insert(at, added)
 }
 
 pub fn Part.is_plain(self) -> Bool { @delay.is_zero() and @weight == Shape {} }

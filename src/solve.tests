@@ -1,9 +1,13 @@
-import ./samples { SampleProblem }
+import ./samples { SamplePieces, SampleProblem, struck }
 
 const at_rest = "y(0) = 0, y'(0) = 0"
 
 fn gives(equation: Str, conditions: Str, formulas: [Str]) -> Bool {
-  solve(problem.parse(equation, [conditions])).outcome is :solved(answer)
+  is_solved_by(problem.parse(equation, [conditions]), formulas)
+}
+
+fn is_solved_by(given: Problem, formulas: [Str]) -> Bool {
+  solve(given).outcome is :solved(answer)
     and answer.formulas == formulas.map(text => samples.formula(text))
 }
 
@@ -43,4 +47,42 @@ test "a denominator that can't be split is refused promptly, however awkward the
   equation = "y''' + 4y' + y/4 = pi cos(pi t/5 + 3pi/8) cos(2t + pi/24)"
   stuck = problem.parse(equation, ["y(0) = 1, y'(0) = 1, y''(0) = 0"])
   expect solve(stuck).outcome == :unsplit(stuck.characteristic)
+}
+
+test "impulses, at 0 and later" {
+  spring = problem.parse("2y'' + 8y = 0", ["y(0) = 1, y'(0) = 0"])
+  expect is_solved_by(struck(spring, "pi", "6"), ["cos(2t)", "cos(2t) + 3/2 sin(2t)"])
+  expect is_solved_by(struck(spring, "0", "4"), ["cos(2t) + sin(2t)"])
+
+  circuit = problem.parse("y' + y = u(t - 1)", ["y(0) = 0"])
+  expect is_solved_by(struck(circuit, "1", "1"), ["0", "1"])
+  expect is_solved_by(struck(circuit, "1", "sin(t)"), ["0", "1 + (sin(1) - 1) e^(1 - t)"])
+  expect is_solved_by(struck(circuit, "pi", "sin(t)"), ["0", "1 - e^(1 - t)"])
+}
+
+test "an impulse at 0 that cancels the starting values leaves no part" {
+  given = struck(problem.parse("2y' + y = 0", ["y(0) = 1"]), "0", "-2")
+  expect is_solved_by(given, ["0"]) and solve(given).parts.is_empty()
+}
+
+test "an impulse joins the step at its time, and the parts are in order of delay" {
+  steps = problem.parse("y' = e u(t - 1) + u(t - 3)", ["y(0) = 1"])
+  given = struck(struck(struck(steps, "3", "1"), "2", "1"), "1", "1")
+  expect solve(given).parts.map(part => (part.delay, part.weight == Shape {}))
+    == [(0, true), (1, true), (1, false), (2, true), (3, true)].map(
+      ((delay, is_bare)) => (Number.whole(delay), is_bare)
+    )
+}
+
+test "an impulse can bring in a denominator that can't be split, or cancel one" {
+  resting = problem.parse("y''' + y' + y = 0", [at_rest, "y''(0) = 0"])
+  expect solve(struck(resting, "1", "1")).outcome == :unsplit(resting.characteristic)
+
+  driven = problem.parse("y''' + y' + y = u(t - 1) (t^2 - 1)", [at_rest, "y''(0) = 0"])
+  expect is_solved_by(struck(driven, "1", "2"), ["0", "(t - 1)^2"])
+}
+
+test "every such system is solved with impulses too" (sample: SampleProblem, blows: SamplePieces) {
+  set_time_limit(120s)
+  expect solve(sample.with_impulses(blows)).outcome is :solved(_)
 }

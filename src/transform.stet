@@ -90,6 +90,9 @@ pub fn of_term(term: Term) -> Ratio {
   ratio.of(numerator, [Factor { root, multiplicity: term.shape.power + 1 }])
 }
 
+// The transform of strength * delta(t) is just the strength.
+pub fn of_impulse(strength: Number) -> Ratio { ratio.of(polynomial.constant(strength)) }
+
 // Returns what's taken from s^order Y(s) in the transform of a derivative, which is
 // s^(order - 1) y(0) + s^(order - 2) y'(0) + ...
 pub fn starting_terms(starting_values: [Number], order: Size) -> InS {
