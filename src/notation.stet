@@ -112,6 +112,8 @@ pub fn step(start: Number) -> List<Text> {
   if start.is_zero() { [] } else { ["u({sum(time_since(start))})"] }
 }
 
+pub fn impulse(time: Number) -> Text { "delta({sum(time_since(time))})" }
+
 pub fn time_since(start: Number) -> List<Summand> { [plus("t")].list() + quotient(start.neg(), []) }
 
 fn line_terms(line: Line, delay: Number) -> List<Summand> {

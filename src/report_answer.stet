@@ -1,5 +1,5 @@
 // The answer, what it means, and its check.
-import ./check { Substitution }
+import ./check { Jump, Substitution }
 import ./field { Field }
 import ./notation { Summand, plus }
 import ./outlook { Outlook }
@@ -104,12 +104,30 @@ pub fn add_check(edit out: Page, problem: Problem, answer: Answer) {
     }
 
     left = report_transform.left_side(out, problem)
-    out.detail("{left} = {notation.of_signal(each.left_side)}, which is the input")
+    input = if each.jump is none { "the input" } else { "the input after the impulse" }
+    out.detail("{left} = {notation.of_signal(each.left_side)}, which is {input}")
 
     time = notation.of_number(each.stretch.start)
     source = if each.stretch.start.is_zero() { "as given" } else { "as just before the switch" }
     for order, value in each.values {
-      out.detail("{out.derivative(order)}({time}) = {notation.of_signal(value)}, {source}")
+      if order == problem.order() - 1 and each.jump is some(jump) {
+        add_jump(edit out, problem, each, jump)
+      } else {
+        out.detail("{out.derivative(order)}({time}) = {notation.of_signal(value)}, {source}")
+      }
     }
   }
+}
+
+fn add_jump(edit out: Page, problem: Problem, each: Substitution, jump: Jump) {
+  order = problem.order() - 1
+  size = notation.of_signal(jump.size)
+  time = notation.of_number(each.stretch.start)
+  before = notation.of_signal(each.before[order])
+  after = notation.of_signal(each.values[order])
+  out.detail("{out.derivative(order)} jumps by {size} at t = {time}, from {before} to {after}")
+
+  leading = notation.multiple(problem.characteristic.leading(), [out.derivative(problem.order())])
+  strength = notation.of_signal(jump.leading_strength)
+  out.detail("so {notation.sum(leading)} has an impulse of strength {strength}, as the input does")
 }

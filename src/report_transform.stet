@@ -5,19 +5,20 @@ import ./page { Page }
 import ./problem { Problem }
 import ./roots { InS }
 import ./s_notation
-import ./signal { Shape }
+import ./signal { Shape, Term }
 import ./solve { Working }
-import ./switched { Piece }
+import ./switched { Impulse, Piece }
 import ./transform { Drive }
 
 // Restates the problem, so that the reader can see how it was understood.
 pub fn add_problem(edit out: Page, problem: Problem) {
   out.heading("Problem")
-  input = problem.input.pieces.flat_map(piece => {
+  pieces = problem.input.pieces.flat_map(piece => {
     notation.times_signal(notation.step(piece.start), piece.signal)
   })
 
-  out.line("{left_side(out, problem)} = {notation.sum(input)}")
+  impulses = problem.input.impulses.flat_map(impulse => as_stated(impulse))
+  out.line("{left_side(out, problem)} = {notation.sum(pieces + impulses)}")
   out.line(
     List
       .filled_by(problem.order(), order => {
@@ -25,6 +26,10 @@ pub fn add_problem(edit out: Page, problem: Problem) {
       })
       .join(", ")
   )
+}
+
+fn as_stated(impulse: Impulse) -> List<Summand> {
+  notation.times_signal([notation.impulse(impulse.time)], impulse.factor)
 }
 
 pub fn left_side(out: Page, problem: Problem) -> Text {
@@ -57,6 +62,10 @@ pub fn add_derivatives(edit out: Page, problem: Problem) {
       notation.sum([main].list() + by_value),
     ]))
   }
+
+  if problem.input.impulse_times().any(time => time.is_zero()) {
+    out.line("The starting values are those just before the impulse at t = 0.")
+  }
 }
 
 pub fn add_input(edit out: Page, problem: Problem, drives: [Drive]) {
@@ -78,7 +87,40 @@ pub fn add_input(edit out: Page, problem: Problem, drives: [Drive]) {
     }
   }
 
+  for impulse in problem.input.impulses { total.append(add_impulse(edit out, impulse)) }
+
   out.line("{out.input()} = {notation.sum(total)}")
+}
+
+// Shows how an impulse is transformed, and returns its transform.
+fn add_impulse(edit out: Page, impulse: Impulse) -> List<Summand> {
+  // As in step 3, a plain number comes before a term such as sin(1).
+  terms = impulse.strength().terms.sorted_by(term => term.shape != Shape {})
+  if impulse.factor.has_time() {
+    taken = terms.flat_map(term => weighted(impulse, term))
+    out.line("Take the impulse's factor at t = {notation.of_number(impulse.time)}:")
+    out.detail("{notation.sum(as_stated(impulse))} = {notation.sum(taken)}")
+  }
+
+  var total = List<Summand>()
+  for term in terms {
+    in_s = s_notation.of_ratio(
+      transform.of_impulse(term.coefficient),
+      s_notation.delay_factors(term.shape, impulse.time),
+    )
+    out.line("L\{{notation.sum(weighted(impulse, term))}} = {notation.sum(in_s)}")
+    total.append(in_s)
+  }
+
+  total
+}
+
+// Writes one term of an impulse's strength, as in 2 sin(1) delta(t - 1).
+fn weighted(impulse: Impulse, term: Term) -> List<Summand> {
+  notation.multiple(
+    term.coefficient,
+    notation.shape_factors(term.shape) + [notation.impulse(impulse.time)],
+  )
 }
 
 fn delayed_factors(drive: Drive, shape: Shape) -> List<Text> {

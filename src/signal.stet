@@ -150,6 +150,13 @@ pub fn Signal.is_unbounded(self) -> Bool {
   })
 }
 
+pub fn Signal.has_time(self) -> Bool {
+  @terms.any(term => {
+    shape = term.shape
+    shape.power > 0 or not shape.growth.slope.is_zero() or not shape.angle.slope.is_zero()
+  })
+}
+
 pub fn Signal.to_line(self) -> Line? {
   var line = Line {}
   for term in @terms {
