@@ -55,6 +55,8 @@ fn parse_factor(edit input: Scanner, unknown: Str) -> Linear {
   is_bracketed = input.skip_to_token() == '('
   at = input.offset()
   exponent = parse_factor(edit input, unknown)
+  base.refuse_impulse("in a power", at)
+  exponent.refuse_impulse("in a power", at)
   if base != linear.euler() { return base.pow(exponent, at) }
 
   // Read strictly, e^-2t is a multiple of t and e^-t/2 is half of e^-t, which may not be meant.

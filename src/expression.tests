@@ -27,6 +27,24 @@ test "there are several ways to write a switch" {
   expect read("u(t) + u(t + 1)") == read("2")
 }
 
+test "an impulse is scaled by its bracket, and takes the steps that are on at its time" {
+  (text, meaning) = each(
+    ("delta(2t - 6)", "delta(t - 3)/2"),
+    ("delta(6 - 2t)", "delta(t - 3)/2"),
+    ("delta(pi t - pi)", "delta(t - 1)/pi"),
+    ("delta(-t)", "delta(t)"),
+    ("delta(t - 1) + 2delta(1 - t)", "3delta(t - 1)"),
+    ("delta(t + 1e-30) + delta(t)", "delta(t)"),
+    ("u(t - 2) delta(t - 2)", "delta(t - 2)"),
+    ("u(2 - t) delta(t - 2)", "0delta(t)"),
+    ("(u(t) + 2u(-t)) delta(t)", "delta(t)"),
+    ("(1 + delta(t - 2)) ramp(t - 1)", "ramp(t - 1) + (t - 1) delta(t - 2)"),
+    ("delta(t - 1)/e^t", "e^(-t) delta(t - 1)"),
+    ("(y' - delta(t))/2", "y'/2 - delta(t)/2"),
+  )
+  expect read(text) == read(meaning)
+}
+
 test "a mistake is located" {
   expect read("1 + e^-2t") fails Mistake { at: 6, .. }
   expect read("1 + sin 2t") fails Mistake { at: 4, .. }
@@ -43,7 +61,7 @@ test "a mistake is located" {
 }
 
 test "a word that isn't known is named in full" {
-  word = each("delta", "tan", "Heaviside", "unit", "erf", "tent")
+  word = each("dirac", "tan", "Heaviside", "unit", "erf", "tent")
   _ = read("2 {word}(t - 1)") catch Mistake(mistake) {
     expect mistake.at == 2 and mistake.message.starts_with("\"{word}\" isn't known")
     return
@@ -53,7 +71,7 @@ test "a word that isn't known is named in full" {
 }
 
 test "the constant e may not run into any name" {
-  name = each("t", "e", "pi", "y", "sin(t)", "exp(t)", "u(t - 1)", "H(t - 1)")
+  name = each("t", "e", "pi", "y", "sin(t)", "exp(t)", "u(t - 1)", "H(t - 1)", "delta(t)")
   _ = read("2e{name}") catch Mistake(mistake) {
     expect mistake.at == 1 and mistake.message.contains("ambiguous")
     return
@@ -98,6 +116,9 @@ test "a power of a power that's too large to count is refused" {
     at: 37,
     message: "this exponent is too large",
   }
+
+  half = "((((((t^256)^256)^256)^256)^256)^256)^200"
+  expect read("delta(t) {half} {half}") fails Mistake { message: "this exponent is too large", .. }
 }
 
 type Exponent = Int where 1 <= it <= 40

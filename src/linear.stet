@@ -11,6 +11,7 @@ import ./switched { Switched }
 pub data Linear {
   derivatives: Polynomial<Number> = polynomial.zero(),
   known: Switched = switched.zero(),
+  has_impulse: Bool = false,  // true even if the impulse was before 0, or came to zero
 }
 
 // `at` is a byte offset in the text that's being read.
@@ -28,6 +29,7 @@ pub table Function | written: Str {
   step             | "step"
   u                | "u"
   h                | "H"
+  delta            | "delta"
 }
 
 pub fn of_number(value: Number) -> Linear { of_signal(signal.constant(value)) }
@@ -41,18 +43,26 @@ pub fn derivative(order: Size) -> Linear {
 }
 
 pub fn Linear.add(self, other: Linear) -> Linear {
-  Linear { derivatives: @derivatives.add(other.derivatives), known: @known.add(other.known) }
+  Linear {
+    derivatives: @derivatives.add(other.derivatives),
+    known: @known.add(other.known),
+    has_impulse: @has_impulse or other.has_impulse,
+  }
 }
 
 pub fn Linear.neg(self) -> Linear {
-  Linear { derivatives: @derivatives.neg(), known: @known.neg() }
+  Linear { derivatives: @derivatives.neg(), known: @known.neg(), has_impulse: @has_impulse }
 }
 
 pub fn Linear.mul(self, other: Linear, at: Size) -> Linear {
+  if other.has_impulse { @refuse_impulse("multiplied by another", at) }
+  if not other.is_known() { @refuse_impulse("multiplied by the unknown", at) }
+  if not @is_known() { other.refuse_impulse("multiplied by the unknown", at) }
   if Size.of(@highest_power() + other.highest_power()) is none { fail exponent_too_large(at) }
 
   known = @known.mul(other.known)
-  if @is_known() and other.is_known() { return Linear { known } }
+  has_impulse = @has_impulse or other.has_impulse
+  if @is_known() and other.is_known() { return Linear { known, has_impulse } }
   if not @is_known() and not other.is_known() {
     fail Mistake {
       at,
@@ -65,10 +75,11 @@ pub fn Linear.mul(self, other: Linear, at: Size) -> Linear {
     message: "a coefficient must be a constant made of fractions, pi and square roots",
   }
 
-  Linear { derivatives: @derivatives.add(other.derivatives).scale(factor), known }
+  Linear { derivatives: @derivatives.add(other.derivatives).scale(factor), known, has_impulse }
 }
 
 pub fn Linear.reciprocal(self, at: Size) -> Linear {
+  @refuse_impulse("in a divisor", at)
   if @to_signal() is some(value) {
     if value.is_zero() { fail Mistake { at, message: "this divides by zero" } }
     if value.terms is [only] and only.shape.power == 0 and only.shape.angle.is_zero() {
@@ -97,7 +108,12 @@ pub fn Linear.pow(self, exponent: Linear, at: Size) -> Linear {
 
 pub fn Linear.to_number(self) -> Number? { (try @to_signal()).to_number() }
 
+pub fn Linear.refuse_impulse(self, place: Str, at: Size) {
+  if @has_impulse { fail Mistake { at, message: "an impulse can't be {place}" } }
+}
+
 pub fn Function.apply(self, argument: Linear, at: Size) -> Linear {
+  argument.refuse_impulse("in a function's brackets", at)
   match self {
     :sqrt => root_of(argument, at)
     :sin => of_shape(Shape { angle: @line_in(argument, at), wave: :sin })
@@ -107,6 +123,7 @@ pub fn Function.apply(self, argument: Linear, at: Size) -> Linear {
     :cosh => hyperbolic(@line_in(argument, at), 1)
     :step | :u | :h => unit_step(@line_in(argument, at), at)
     :ramp => unit_step(@line_in(argument, at), at).mul(argument, at)
+    :delta => unit_impulse(argument, at)
   }
 }
 
@@ -141,6 +158,22 @@ fn unit_step(line: Line, at: Size) -> Linear {
   if line.slope.sign() > 0 { rising } else { of_number(one).add(rising.neg()) }
 }
 
+// delta(kt - b) is an impulse at b/k, of strength 1/|k|.
+fn unit_impulse(argument: Linear, at: Size) -> Linear {
+  if argument.to_signal()?.to_line() is some(line) and not line.slope.is_zero() {
+    strength = signal.constant(line.slope.abs().inverse())
+    return Linear {
+      known: switched.impulse(line.offset.neg().div(line.slope), strength),
+      has_impulse: true,
+    }
+  }
+
+  fail Mistake {
+    at,
+    message: "an impulse's bracket must be kt - b, with k not zero, as in delta(t - 2)",
+  }
+}
+
 fn root_of(argument: Linear, at: Size) -> Linear {
   if argument.to_number() is some(value) and square_root.of(value) is some(root) {
     return of_number(root)
@@ -153,7 +186,9 @@ fn Linear.is_known(self) -> Bool { @derivatives.is_zero() }
 
 // Returns the highest power of t in any term.
 fn Linear.highest_power(self) -> Size {
-  @known.pieces.flat_map(piece => piece.signal.terms.map(term => term.shape.power)).max() else 0
+  in_pieces = @known.pieces.flat_map(piece => piece.signal.terms.map(term => term.shape.power))
+  in_impulses = @known.impulses.flat_map(each => each.factor.terms.map(term => term.shape.power))
+  (in_pieces + in_impulses).max() else 0
 }
 
 fn Linear.to_signal(self) -> Signal? {

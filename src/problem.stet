@@ -1,13 +1,13 @@
 // An equation with its starting values, and how to read them.
 import scan { Scanner }
 import ./expression
-import ./linear { Linear, Mistake }
+import ./linear { Function, Linear, Mistake }
 import ./number { Number }
 import ./polynomial { Polynomial }
 import ./switched { Switched }
 
 // Coefficient k of `characteristic` multiplies the kth derivative of the unknown, and their sum
-// equals `input`. Starting value k is that derivative at t = 0.
+// equals `input`. Starting value k is that derivative at t = 0, just before any impulse there.
 pub data Problem {
   unknown: Text,
   characteristic: Polynomial<Number>,
@@ -59,6 +59,7 @@ fn in_plain_characters(text: Str) -> Text {
     ("×", "*"),
     ("·", "*"),
     ("π", "pi"),
+    ("δ", "delta"),
     ("\n", " "),
     ("\t", " "),
   ] {
@@ -125,6 +126,10 @@ fn parse_starting_values(conditions: [Text], unknown: Str, order: Int) -> List<N
 
 // Reads "y'(0) = 2", and returns the derivative's order and its value.
 fn parse_condition(edit input: Scanner, unknown: Str) -> (Size, Number) {
+  if input.text.find_bytes(Function.delta.written) is some(at) {
+    fail Mistake { at, message: "an impulse can't be in a starting value" }
+  }
+
   example = "expected a starting value, such as {unknown}(0) = 1"
   expect_next(edit input, unknown, example)
   order = input.eat_while("'").size

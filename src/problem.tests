@@ -100,3 +100,42 @@ test "an exponent with a divisor needs its brackets, wherever it stands" {
     }
   }
 }
+
+test "an impulse in the wrong place is refused, even if it's dropped or comes to zero" {
+  (equation, conditions, place) = each(
+    ("y' = # delta(t - 2)", "y(0) = 0", "multiplied by another"),
+    ("y' = (1 + delta(t)) t (2 - #)", "y(0) = 0", "multiplied by another"),
+    ("y' + # y = 1", "y(0) = 0", "multiplied by the unknown"),
+    ("(t + y') (1 + #) = 1", "y(0) = 0", "multiplied by the unknown"),
+    ("2(y' + #) y = 1", "y(0) = 0", "multiplied by the unknown"),
+    ("y' = (#)^2", "y(0) = 0", "in a power"),
+    ("y' = (#)^1", "y(0) = 0", "in a power"),
+    ("y' = (#)^0", "y(0) = 0", "in a power"),
+    ("y' = 2^(#)", "y(0) = 0", "in a power"),
+    ("y' = e^-(#)/2", "y(0) = 0", "in a power"),
+    ("y' = (e + #)^t", "y(0) = 0", "in a power"),
+    ("y' = 1/(2 + #)", "y(0) = 0", "in a divisor"),
+    ("y' = 1", "y(0) = #", "in a starting value"),
+    ("y' = 1", "y(#) = 0", "in a starting value"),
+  )
+  for impulse in ["delta(t - 1)", "δ(t)", "delta(t + 1)", "0delta(t)", "(delta(t) - delta(t))"] {
+    expect complaint(equation.replace("#", impulse), conditions.replace("#", impulse))
+      == "an impulse can't be {place}"
+
+    for function in Function.all {
+      expect complaint("y' = {function.written}(t + {impulse})", "y(0) = 0")
+        == "an impulse can't be in a function's brackets"
+    }
+  }
+}
+
+test "an impulse's bracket has to be a line that isn't level" {
+  inside = each("2", "0t", "t - t", "t^2 - 1", "sin(t)", "y", "t - e", "t - u(t - 1)")
+  expect complaint("y' = delta({inside})", "y(0) = 0").starts_with("an impulse's bracket must be")
+}
+
+test "the unknown may be a letter of delta" {
+  letter = each("d", "l", "a")
+  given = parse("delta(t - 1) = {letter}' + {letter}", ["{letter}(0) = 0"])
+  expect given == Problem { ..parse("y' + y = δ(t - 1)", ["y(0) = 0"]), unknown: letter }
+}
