@@ -78,6 +78,7 @@ fn parse_atom(edit input: Scanner, unknown: Str) -> Linear {
 
   for function in Function.all {
     if not input.eat(function.written) { continue }
+    if function is :delta { return parse_impulse(edit input, unknown, at) }
     if function.written.size == 1 and input.peek_byte() is some(byte) and byte.is_letter() {
       fail unknown_name(edit input, unknown)
     }
@@ -109,6 +110,20 @@ fn parse_bracketed(edit input: Scanner, unknown: Str) -> Linear {
   inside
 }
 
+// Reads the bracket that follows delta. Whatever is wrong in it, the message names the impulse.
+fn parse_impulse(edit input: Scanner, unknown: Str, at: Size) -> Linear {
+  if input.skip_to_token() != '(' {
+    fail Mistake { at, message: "an impulse needs brackets, as in delta(t - 2)" }
+  }
+
+  argument = parse_bracketed(edit input, unknown) catch Mistake(mistake) {
+    if mistake.message.contains("impulse") { fail mistake }
+    fail Mistake { at: mistake.at, message: "in this impulse's bracket, {mistake.message}" }
+  }
+
+  Function.delta.apply(argument, at)
+}
+
 // A pasted exponential loses its superscript, so 3e-t may be 3e^(-t) as well as 3e - t.
 fn parse_euler(edit input: Scanner, unknown: Str) -> Linear {
   at = input.offset()
@@ -131,10 +146,25 @@ fn parse_derivative(edit input: Scanner, unknown: Str) -> Linear {
   order = input.eat_while("'").size
   at = input.offset()
   if not input.eat("(t)") and input.peek_byte() == '(' {
+    if first_bracket(input.rest).contains(Function.delta.written) {
+      fail Mistake { at, message: "an impulse can't be in the unknown's brackets, or multiply it" }
+    }
+
     fail Mistake { at, message: "in the equation, {unknown} can only be taken at the time t" }
   }
 
   linear.derivative(order)
+}
+
+// Takes a text that begins with a bracket, and returns it up to where that closes.
+fn first_bracket(text: Str) -> Str {
+  var depth = 0
+  for at, byte in text.bytes {
+    if byte == '(' { depth += 1 } else if byte == ')' { depth -= 1 }
+    if depth == 0 { return text[..at] }
+  }
+
+  text
 }
 
 // Reads a number such as 12, 0.25 or 4.7e-6, exactly.

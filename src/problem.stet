@@ -26,6 +26,7 @@ pub data Place { text: Text, at: Size }
 // Each of `conditions` holds one or more starting values, such as "y(0) = 1, y'(0) = 0".
 pub fn parse(equation: Str, conditions: [Text]) -> Problem {
   text = in_plain_characters(equation)
+  refuse_primed_impulse(text)
   unknown = find_unknown(text)
   difference = parse_whole(text, input => parse_equation(edit input, unknown))
   if difference.derivatives.degree() < 1 {
@@ -67,6 +68,27 @@ fn in_plain_characters(text: Str) -> Text {
   }
 
   plain
+}
+
+// This comes before the unknown is found, or the a of delta' could be taken for it.
+fn refuse_primed_impulse(text: Str) {
+  for at, byte in text.bytes {
+    if byte == '\'' and ends_with_impulse(text[..at].trim_end()) {
+      fail located(text, Mistake { at, message: "an impulse can't have a prime" })
+    }
+  }
+}
+
+// Returns true for a text that ends with delta, delta(...), or a bracket that has an impulse in it.
+fn ends_with_impulse(text: Str) -> Bool {
+  var start = text.size, depth = 0
+  while start > 0 and (depth > 0 or (start == text.size and text.ends_with(")"))) {
+    start -= 1
+    if text[start] == ')' { depth += 1 } else if text[start] == '(' { depth -= 1 }
+  }
+
+  delta = Function.delta.written
+  text[..start].trim_end().ends_with(delta) or text[start..].contains(delta)
 }
 
 // The unknown is the letter that has the first prime.

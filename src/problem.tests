@@ -31,7 +31,10 @@ test "what isn't a differential equation is refused" {
 }
 
 test "damaged text is read or refused, with a place that's inside it" (position: u8, new: Char?) {
-  var chars = "2y'' + y/3 = t^2 e^(-t) sin(pi t) u(t - 1.5) + sqrt(2)".char_list()
+  var chars = each(
+    "2y'' + y/3 = t^2 e^(-t) sin(pi t) u(t - 1.5) + sqrt(2)",
+    "δ(2t - 1) (t) + y''(t) = (1 - delta(t))/2",
+  ).char_list()
   at = Int(position) % chars.size
   if new is some(char) { chars[at] = char } else { chars.truncate(at) }
 
@@ -138,4 +141,27 @@ test "the unknown may be a letter of delta" {
   letter = each("d", "l", "a")
   given = parse("delta(t - 1) = {letter}' + {letter}", ["{letter}(0) = 0"])
   expect given == Problem { ..parse("y' + y = δ(t - 1)", ["y(0) = 0"]), unknown: letter }
+}
+
+test "an impulse with a prime is refused, before or after the unknown's first prime" {
+  impulse = each("delta'(t)", "δ′(t - 1)", "delta''(t)", "delta (t - (1)) '", "(t δ(t + 1))'")
+  expect complaint(each("y' = {impulse}", "{impulse} = a'", "y = {impulse}"), "")
+    == "an impulse can't have a prime"
+}
+
+test "a stray prime that isn't on the impulse isn't blamed on it" {
+  expect complaint("y' = delta(t) + (t)'", "") == "expected an operator or the end"
+  expect complaint("é))' = delta(t)", "") == "a prime must follow the unknown's letter"
+}
+
+test "a bracket that can't be read names its impulse, once" {
+  after = each("(x - 1)", "()", "(t - 1", "(1/t)", "(sqrt(t))", "(t, 1)", "(delta(x))", " t", "")
+  expect complaint("y' = delta{after}", "y(0) = 0").count("impulse") == 1
+  expect complaint("y' = delta(t - 3e-t)", "y(0) = 0").contains("ambiguous")
+}
+
+test "an impulse in the unknown's bracket is named, and one after it isn't" {
+  expect complaint("y' + y((1) + delta(t)) = 0", "").contains("impulse")
+  expect complaint("y' + y(t - 1) = delta(t)", "")
+    == "in the equation, y can only be taken at the time t"
 }
