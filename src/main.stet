@@ -12,8 +12,10 @@ import ./solve
 // Solves a linear differential equation by Laplace transforms, and shows the working.
 //
 //   laplace "y'' + 4y = 3 sin(2t) u(t - pi)" "y(0) = 1" "y'(0) = 0"
+//   laplace "2y'' + 8y = 6 delta(t - pi)" "y(0) = 1" "y'(0) = 0"
 //
 // The input can use t, e^(...), sin, cos, sinh, cosh, the step u(t - a) and ramp(t - a).
+// An impulse is delta(t - a) or δ(t - a). With one at 0, the starting values hold just before it.
 // Numbers are exact, and can use decimals, fractions, pi and sqrt(...).
 data Options { equation: cli.AnyText, starting_values: List<Text> }
 

@@ -184,3 +184,56 @@ test "with a space, 5e-2 t and 3e - t get their whole workings" with scenarios {
       == CommandResult { stdout: constant_e_working.utf8_lossy() }
   })
 }
+
+const hammer_working: [u8] = embed "../test/hammer.out"
+const spike_at_start_working: [u8] = embed "../test/spike_at_start.out"
+const scaled_impulse_working: [u8] = embed "../test/scaled_impulse.out"
+const two_blows_working: [u8] = embed "../test/two_blows.out"
+const zero_strength_working: [u8] = embed "../test/zero_strength.out"
+
+test "the whole workings for impulses" with scenarios {
+  with_tool(() => {
+    expect laplace("2y'' + 8y = 6 delta(t - pi)", "y(0) = 1, y'(0) = 0")
+      == CommandResult { stdout: hammer_working.utf8_lossy() }
+    expect laplace("2q' + q = δ(t)", "q(0) = 1")
+      == CommandResult { stdout: spike_at_start_working.utf8_lossy() }
+    expect laplace("y' + y = t^2 delta(4 - 2t)", "y(0) = 0")
+      == CommandResult { stdout: scaled_impulse_working.utf8_lossy() }
+    expect laplace("y'' + y = delta(t + 1) - delta(t - 3pi) + delta(t - pi)", "y(0) = 0, y'(0) = 0")
+      == CommandResult { stdout: two_blows_working.utf8_lossy() }
+    expect laplace("y' + y = sin(t) delta(t - pi) + u(t - 1)", "y(0) = 0")
+      == CommandResult { stdout: zero_strength_working.utf8_lossy() }
+  })
+}
+
+test "a misplaced impulse is pointed out, and nothing is solved" with scenarios {
+  (equation, column, message) = each(
+    ("y' + y = (1 + delta(t - 1)) delta(t - 2)", 28, "an impulse can't be multiplied by another"),
+    ("y' + delta(t - 1) y = 1", 18, "an impulse can't be multiplied by the unknown"),
+    (
+      "y' + y = delta(t^2 - 1)",
+      9,
+      "an impulse's bracket must be kt - b, with k not zero, as in delta(t - 2)",
+    ),
+    ("delta'(t) = y' + y", 5, "an impulse can't have a prime"),
+  )
+  with_tool(() => {
+    expect laplace(equation, "y(0) = 0") == CommandResult {
+      exit_code: 2,
+      stderr: "laplace: {message}\n  {equation}\n  {" ".repeat(column)}^\n",
+    }
+  })
+}
+
+test "so is one in a starting value" with scenarios {
+  with_tool(() => {
+    expect laplace("y' = 1", "y(0) = 2δ(t)") == CommandResult {
+      exit_code: 2,
+      stderr: "laplace: an impulse can't be in a starting value\n  y(0) = 2delta(t)\n          ^\n",
+    }
+  })
+}
+
+test "the help shows how to write an impulse" with scenarios {
+  with_tool(() => { expect run_command("--help").stdout.contains("delta(t - a)") })
+}
