@@ -45,3 +45,17 @@ grep -qF 'y keeps oscillating' out
 "$PROGRAM" "1.23456789012345y'' + 9.87654321098765y' + 3.14159265358979y = u(t - 0.123456)" \
   "$(at_rest 2)" > out
 grep -qF 'y settles at 100000000000000/314159265358979.' out
+
+# Sixty blows that are timed to the swing, and so aren't resonance.
+input="delta(t)"
+for k in $(seq 59); do input="$input + delta(t - 2pi*$k)"; done
+"$PROGRAM" "y'' + y = $input" "$(at_rest 2)" > out
+test "$(grep -c "y' jumps by 1 at" out)" = 60
+grep -qF 'y(t) = 60 sin(t)' out
+test "$(grep -c Resonance out)" = 0
+
+# Sixty spikes of changing strength, each of which leaves a term of its own.
+input=0
+for k in $(seq 60); do input="$input + delta(t - $k)"; done
+"$PROGRAM" "y'' + y' + y = t sin(t) ($input)" "$(at_rest 2)" > out
+test "$(grep -c 'as the input does' out)" = 60

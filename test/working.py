@@ -3,7 +3,7 @@
 
 This shares nothing with the program. It takes transforms by numerical integration, compares the
 answer with a Runge-Kutta solution, and finds the exponents of a formula by modes.py.
-An argument sets how many random problems to try.
+An argument sets how many random problems to try without impulses, and how many with them.
 """
 import cmath
 import math
@@ -22,18 +22,20 @@ TIMES = [0.3, 0.6, 0.9, 1.2, 1.5, 1.9]  # One on each possible stretch.
 BUILT_IN = {
     "sin": math.sin, "cos": math.cos, "sinh": math.sinh, "cosh": math.cosh, "sqrt": math.sqrt,
     "u": lambda x: float(x >= 0), "ramp": lambda x: max(x, 0), "pi": math.pi, "e": math.e, "i": 1j,
+    "delta": lambda _: 0,  # An impulse is zero between blows. `strengths_in` finds the blows.
 }
 STEPS = ["Transform the derivatives", "Transform the input", "Solve for Y(s)", "Look for resonance"]
 INVERSE_STEPS = ["Split into partial fractions", "Convert each fraction back"]
 ANSWER_STEPS = ["Answer", "Separate the fading part from the lasting one", "Check by differentiating"]
-TOKEN = re.compile(r"[\d.]+|sinh|cosh|sin|cos|sqrt|ramp|pi|y'+|[A-Zy]\d*|\S")
+BEFORE_IMPULSE = "The starting values are those just before the impulse at t = 0."
+TOKEN = re.compile(r"[\d.]+|sinh|cosh|sin|cos|sqrt|ramp|delta|pi|y'+|[A-Zy]\d*|\S")
 
 
 def compiled(text):
     """Turns the notation into Python, where y'' is y__ and products need their *."""
     code, before = "", "("
     for token in TOKEN.findall(text):
-        is_call = token == "(" and re.fullmatch(r"sinh?|cosh?|sqrt|ramp|u|F|[Yy]\d*'*", before)
+        is_call = token == "(" and re.fullmatch(r"sinh?|cosh?|sqrt|ramp|delta|u|F|[Yy]\d*'*", before)
         if before not in "(+-*/^" and token not in ")+-*/^" and not is_call:
             code += "*"
         code += token.replace("^", "**").replace("'", "_")
@@ -61,15 +63,43 @@ def laplace(f):
     return total
 
 
-def runge_kutta(coefficients, force, start):
-    """Returns y and all its derivatives at each of TIMES and at each switch."""
+def strengths_in(text):
+    """Returns the total strength of the impulses at 0 and at each of SWITCHES."""
+    def strength(time):
+        def delta(line):
+            return 1 / abs(line.at(1) - line.at(0)) if abs(line.at(time)) < 1e-12 else 0
+
+        # A step at this very time has the value that it has just after.
+        names = {**BUILT_IN, **modes.names_at(time + 1e-9)}
+        struck, plain = (modes.of(eval(compiled(text), {**names, "delta": f})) for f in (delta, BUILT_IN["delta"]))
+        return struck.at(time) - plain.at(time)
+
+    return {time: strength(time) if "delta" in text else 0 for time in [0, *SWITCHES.values()]}
+
+
+def blows_in(text):
+    """Returns the times of the impulses that have some strength, in order."""
+    return sorted(time for time, strength in strengths_in(text).items() if abs(strength) > 1e-9)
+
+
+def transform_of(text, names):
+    impulses = sum(strength * math.exp(-S * time) for time, strength in strengths_in(text).items())
+    return laplace(function(text, "t", names)) + impulses
+
+
+def runge_kutta(coefficients, force, strengths, start):
+    """Returns y and all its derivatives at each of TIMES, and just after 0 and each switch."""
+    def struck(t, y):
+        return y[:-1] + [y[-1] + strengths.get(t, 0) / coefficients[-1]]
+
     def slope(t, y):
         return y[1:] + [(force(t) - sum(c * v for c, v in zip(coefficients, y))) / coefficients[-1]]
 
     def moved(y, k, h):
         return [v + h * d for v, d in zip(y, k)]
 
-    states, y, now = {0: start}, start, 0
+    y, now = struck(0, start), 0
+    states = {0: y}
     for stop in sorted([*TIMES, *SWITCHES.values()]):
         h = (stop - now) / 200
         for n in range(200):
@@ -79,6 +109,7 @@ def runge_kutta(coefficients, force, start):
             k3 = slope(t + h / 2, moved(y, k2, h / 2))
             k4 = slope(t + h - 1e-12, moved(y, k3, h))
             y = moved(y, [a + 2 * b + 2 * c + d for a, b, c, d in zip(k1, k2, k3, k4)], h / 6)
+        y = struck(stop, y)
         states[stop], now = y + slope(stop, y)[-1:], stop
     return states
 
@@ -88,9 +119,13 @@ def expect_close(values, line):
         assert cmath.isclose(value, values[0], rel_tol=2e-6, abs_tol=1e-8), f"{values} in: {line}"
 
 
-def times_in(stretch):
+def bounds_of(stretch):
     found = re.fullmatch(r"(.*) <= t < (.*)|t >= (.*)", stretch)
-    start, end = (eval(compiled(text), BUILT_IN) for text in (found[1] or found[3], found[2] or "99"))
+    return [eval(compiled(text), BUILT_IN) for text in (found[1] or found[3], found[2] or "99")]
+
+
+def times_in(stretch):
+    start, end = bounds_of(stretch)
     times = [t for t in TIMES if start <= t < end]
     assert times, stretch
     return times
@@ -162,7 +197,7 @@ def check_fading_and_lasting(working, coefficients, source):
         expect_close([lasting.at(0), eval(compiled(limit), BUILT_IN)], outlook)
 
 
-def check_complete(working, order):
+def check_complete(working, order, source):
     """A line that's missing can't be false, so this looks for those that have to be there."""
     inverse_steps = [] if "\n  Y(s) = 0\n" in working else INVERSE_STEPS
     steps = [f"{n}. {title}" for n, title in enumerate(STEPS + inverse_steps + ANSWER_STEPS, 1)]
@@ -174,9 +209,21 @@ def check_complete(working, order):
     assert re.findall(r"For (.*):\n    y\(t\) = ", answer) == (stretches if stretches[1:] else []), answer
 
     derivatives = "".join(f"    y{k * chr(39)} = .*\n" for k in range(order + 1))
-    values = "".join(rf"    y{k * chr(39)}\(.*, as .*\n" for k in range(order))
-    block = f"  For (.*):\n{derivatives}    .*, which is the input\n{values}"
-    assert re.findall(block, section_of(working, "Check")) == stretches
+    values = [rf"    y{k * chr(39)}\(.*, as .*\n" for k in range(order)]
+    jump = f"    y{(order - 1) * chr(39)} jumps by .*\n    so .*\n"
+    plain = "which is the input\n" + "".join(values)
+    struck = "which is the input after the impulse\n" + "".join(values[:-1]) + jump
+
+    # A stretch begins at 0, at each switch that step 2 names and at each blow, and nowhere else.
+    blows = blows_in(source)
+    switches = [eval(compiled(text), BUILT_IN) for text in re.findall(r"After the switch at t = (.*), work", working)]
+    starts = sorted({0, *switches, *blows})
+    assert [bounds_of(stretch)[0] for stretch in stretches] == starts, stretches
+    blocks = [
+        f"  For {re.escape(stretch)}:\n{derivatives}    .*, {struck if start in blows else plain}"
+        for stretch, start in zip(stretches, starts)
+    ]
+    assert re.fullmatch("".join(blocks), section_of(working, "Check"))
 
 
 def check_refusal(run, unsplit):
@@ -198,7 +245,7 @@ def check_problem(coefficients, source, start, unsplit=None):
         if unsplit:
             check_refusal(run, unsplit)
         else:
-            check_complete(run.stdout, len(start))
+            check_complete(run.stdout, len(start), source)
             check_fading_and_lasting(run.stdout, values, source)
     except Exception:
         print("failed for", arguments)
@@ -208,7 +255,9 @@ def check_problem(coefficients, source, start, unsplit=None):
 def check_working(working, coefficients, source, start):
     names = dict(BUILT_IN)
     force = function(source, "t", names)
-    states = runge_kutta(coefficients, force, start)
+    strengths = strengths_in(source)
+    states = runge_kutta(coefficients, force, strengths, start)
+    assert section_of(working, STEPS[0]).endswith(f"  {BEFORE_IMPULSE}\n") == (0 in blows_in(source))
     at_zero = {"y" + "_" * k: lambda _, v=v: v for k, v in enumerate(start)}
 
     def starting_terms(order):
@@ -217,7 +266,7 @@ def check_working(working, coefficients, source, start):
     # A name means what the last line that defines it says. Every other line has to agree.
     for name, variable, text in re.findall(r"^  ([Yy]\d+|y)\(([st])\) = ([^=\n]+)", working, re.M):
         names[name] = function(text, variable, names)
-    transformed_force = laplace(force)
+    transformed_force = transform_of(source, names)
     carried = sum(c * starting_terms(k) for k, c in enumerate(coefficients))
     whole = (transformed_force + carried) / sum(c * S**k for k, c in enumerate(coefficients))
     if "y" in names:
@@ -233,16 +282,37 @@ def check_working(working, coefficients, source, start):
         if found := re.fullmatch(r"L\{y('*)\}", text):
             return S ** len(found[1]) * whole - starting_terms(len(found[1]))
         if found := re.fullmatch(r"L\{(.*)\}", text):
-            return laplace(function(found[1], "t", names))
+            return transform_of(found[1], names)
         return value(text, **at_zero)
 
+    def expect_same_impulses(left, right, line):
+        for pair in zip(strengths_in(left).values(), strengths_in(right).values()):
+            expect_close(pair, line)
+
     lines = [line.strip() for line in working.splitlines()]
-    times, fading = TIMES, None
+    times, fading, begins = TIMES, None, None
     for at, line in enumerate(lines):
         if re.match(r"\d\. |Problem", line):
             section, times = line, TIMES
         elif found := re.fullmatch(r"For (.*):", line):
-            times = times_in(found[1])
+            times, begins = times_in(found[1]), bounds_of(found[1])[0]
+        elif line == BEFORE_IMPULSE:
+            assert STEPS[0] in section, line
+        elif found := re.fullmatch(r"Take the impulse's factor at t = (.*):", line):
+            for inside in re.findall(r"delta\((t(?: - (?:sqrt\(2\)|[^)]*))?)\)", lines[at + 1]):
+                expect_close([0, value(inside, t=value(found[1]))], line)
+        elif lines[at - 1].startswith("Take"):
+            stated, taken = line.split(" = ")
+            expect_same_impulses(stated, taken, line)
+            assert not re.search(r"(?<![a-z])t", taken.replace("delta(t", "")), line
+        elif found := re.fullmatch(r"y('*) jumps by (.*) at t = (.*), from (.*) to (.*)", line):
+            size, time, before, after = map(value, found.groups()[1:])
+            assert time == begins, line
+            expect_close([states[time][len(found[1])], after, before + size], line)
+            expect_close([strengths[time] / coefficients[-1], size], line)
+        elif found := re.fullmatch(r"so (.*) has an impulse of strength (.*), as the input does", line):
+            expect_close([coefficients[-1], value(found[1], **{"y" + "_" * len(start): 1})], line)
+            expect_close([strengths[begins], value(found[2])], line)
         elif line.startswith(("Roots", "Some of the roots")):
             count = 0
             for root in line.split(": ")[1].split(", "):
@@ -268,7 +338,9 @@ def check_working(working, coefficients, source, start):
         elif section == "Problem" and "(0)" in line:
             expect_close([0] + [value(each.replace("=", "-"), **at_zero) for each in line.split(", ")], line)
         elif section == "Problem" or "Check" in section:
-            sides = line.removesuffix(", which is the input").split(" = ")
+            sides = re.sub(", which is the input( after the impulse)?$", "", line).split(" = ")
+            if section == "Problem":
+                expect_same_impulses(source, sides[1], line)
             for t in times:
                 state = {"y" + "_" * k: v for k, v in enumerate(states[t])}
                 expect_close([value(side, t=t, **state) for side in sides], line)
@@ -287,7 +359,7 @@ def check_working(working, coefficients, source, start):
                 expect_close(known + [value(side, t=t) for side in line.split(" = ")], line)
 
 
-def random_problem(rng):
+def random_problem(rng, impulse_count=0):
     coefficients = [rng.choice([1, 1, 2, 0.5])]
     for _ in range(rng.choice([1, 1, 2])):
         factor = rng.choice([[rng.randint(-1, 2), 1], [rng.randint(-1, 5), rng.choice([0, 0, 1, 2, 3]), 1]])
@@ -303,6 +375,8 @@ def random_problem(rng):
         ["", "", "u(1 - t)", "ramp(t - 1/2)"] + [f"u(t - {time})" for time in SWITCHES],
     ]
     terms = [" ".join(rng.choice(each) for each in choices) for _ in range(rng.randint(1, 2))]
+    impulses = ["delta(t)", "delta(t + 1)", "delta(2t - 1)", "delta(3 - 3t)"] + [f"delta(t - {time})" for time in SWITCHES]
+    terms += [" ".join(rng.choice(each) for each in [*choices, impulses]) for _ in range(impulse_count)]
     return coefficients, " + ".join(terms), [rng.randint(-1, 1) for _ in coefficients[1:]]
 
 
@@ -336,6 +410,19 @@ check_problem(["pi^2", 1, 1], "u(t - 1/2)", [0, 0], unsplit="s^2 + s + pi^2")
 check_problem([1, 1, 0, 1], "t + 1", [0, 1, 0])
 check_problem([1, 1, 0, 1], "t + 1 + u(t - 1)", [0, 1, 0], unsplit="s^3 + s + 1")
 
+# Impulses at 0, at a switch and between switches, and ones that add up or come to nothing.
+check_problem([8, 0, 2], "6 delta(t - pi/2) - delta(t)", [1, 0])
+check_problem([1, 2], "-2 delta(t)", [1])
+check_problem([1, "pi"], "(t + sin(t)) delta(2 - 2t) + u(t - 1) + e delta(t - sqrt(2))", [1])
+check_problem([1, 0, 2, 0, 1], "cos(t) (1 + delta(t - 1)) + delta(t - 1/2) + delta(1 - 2t)", [0, 1, 0, 0])
+check_problem([0, 0, 1], "u(1 - t) delta(t - 1) + u(t - 1/2) delta(t - 1/2) + t delta(t)", [0, 0])
+check_problem([1, 1], "(4cos(t) - 1 - sqrt(5)) delta(t - pi/5) + t delta(t - 1) - delta(t - 1)", [1])
+check_problem([1, 1, 0, 1], "delta(t) + t delta(t - 1/2)", [0, 1, 0], unsplit="s^3 + s + 1")
+check_problem([1, 1, 0, 1], "delta(t)", [0, 0, -1])
+
 generator = random.Random(1)
-for _ in range(int(sys.argv[1]) if sys.argv[1:] else 60):
+count = int(sys.argv[1]) if sys.argv[1:] else 60
+for _ in range(count):
     check_problem(*random_problem(generator))
+for _ in range(count):
+    check_problem(*random_problem(generator, impulse_count=generator.randint(1, 3)))
