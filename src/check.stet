@@ -44,10 +44,7 @@ pub fn is_answer(problem: Problem, formulas: [Signal]) -> Bool {
   }
 
   // Every impulse that has some strength begins a stretch, so none is inside one.
-  spec has_every_impulse = every impulse in problem.input.impulses {
-    strength_at(problem, impulse.time).is_zero()
-      or any stretch in stretches { stretch.start == impulse.time }
-  }
+  spec has_every_impulse = is_every_impulse_at_a_start(problem)
 
   // The first formula has the starting values. With an impulse at 0, the last of them jumps: the
   // jump times the leading coefficient is the strength.
@@ -79,11 +76,23 @@ pub fn is_answer(problem: Problem, formulas: [Signal]) -> Bool {
 
   // A wrong answer fails, and a right one passes.
   spec has_its_stretches = is_complete and is_in_order and has_every_impulse
-  claim if result {
-    has_its_stretches and satisfies and starts_right and jumps_right
-  }
-
+  claim if result { has_its_stretches and satisfies }
+  claim if result { starts_right }
+  claim if result { jumps_right }
   claim if has_its_stretches and satisfies and starts_right and jumps_right { result }
+
+  // However a strength is worked out, nothing jumps at a time that has no impulse.
+  claim if result {
+    every at in 1..stretches.size {
+      start = stretches[at].start
+      if not problem.input.impulses.any(impulse => impulse.time == start) {
+        every k in 0..order {
+          derivatives(formulas[at], order)[k].at(start)
+            == derivatives(formulas[at - 1], order)[k].at(start)
+        }
+      }
+    }
+  }
 
   formulas.size == problem.input.stretches().size
     and is_every_impulse_at_a_start(problem)
@@ -91,6 +100,11 @@ pub fn is_answer(problem: Problem, formulas: [Signal]) -> Bool {
 }
 
 fn is_every_impulse_at_a_start(problem: Problem) -> Bool {
+  claim result == every impulse in problem.input.impulses {
+    strength_at(problem, impulse.time).is_zero()
+      or any stretch in problem.input.stretches() { stretch.start == impulse.time }
+  }
+
   stretches = problem.input.stretches()
   problem.input.impulses.all(impulse => {
     strength_at(problem, impulse.time).is_zero()
@@ -99,17 +113,37 @@ fn is_every_impulse_at_a_start(problem: Problem) -> Bool {
 }
 
 fn Substitution.holds(self) -> Bool {
+  claim if @values.size == @before.size {
+    result
+      == ((if @stretch.end is some(end) { @stretch.start.compare(end) < 0 })
+        and @left_side == @input
+        and (if @jump is some(jump) { jump.leading_strength == jump.input_strength })
+        and every k in 0..@values.size {
+          if k < @values.size - 1 or @jump is none { @values[k] == @before[k] }
+        })
+  }
+
   if @stretch.end is some(end) and @stretch.start.compare(end) >= 0 { return false }
+  if @jump is some(jump) and jump.leading_strength != jump.input_strength { return false }
 
-  if @left_side != @input { return false }
-
-  jump = @jump else return @values == @before
-  lower = @values.size - 1
-  @values[..lower] == @before[..lower] and jump.leading_strength == jump.input_strength
+  carried = if @jump is none { @values.size } else { @values.size - 1 }
+  @left_side == @input and @values[..carried] == @before[..carried]
 }
 
 pub fn substitute(problem: Problem, formulas: [Signal]) -> List<Substitution> {
-  require formulas.size == problem.input.stretches().size
+  proved require formulas.size == problem.input.stretches().size
+
+  // Each value, and so each jump, comes from the formulas on the two sides of the stretch's start.
+  claim every at in 1..result.size {
+    start = problem.input.stretches()[at].start
+    every k in 0..problem.order() {
+      identical(result[at].values[k], derivatives(formulas[at], problem.order())[k].at(start))
+        and identical(
+          result[at].before[k],
+          derivatives(formulas[at - 1], problem.order())[k].at(start),
+        )
+    }
+  }
 
   order = problem.order()
   stretches = problem.input.stretches()
@@ -171,6 +205,8 @@ fn input_from(problem: Problem, time: Number) -> Signal {
 
 // For the same reason, this doesn't use `Impulse.strength`.
 fn strength_at(problem: Problem, time: Number) -> Signal {
+  claim if not problem.input.impulses.any(impulse => impulse.time == time) { result.is_zero() }
+
   here = problem.input.impulses.filter(impulse => impulse.time == time)
   balance.without_balanced(signal.sum(here.map(impulse => impulse.factor)).at(time))
 }

@@ -110,10 +110,13 @@ pub fn Switched.stretches(self) -> List<Stretch> {
   var starts =
     switches + @impulse_times().filter(time => not time.is_zero() and not switches.has(time))
   starts.sort_with((a, b) => a.compare(b) < 0)
-  List.filled_by(starts.size + 1, at => Stretch {
+  found = List.filled_by(starts.size + 1, at => Stretch {
     start: if at == 0 { Number.whole(0) } else { starts[at - 1] },
     end: if at < starts.size { starts[at] } else { none },
   })
+
+  prove identical(found[1..].map(stretch => stretch.start), starts)
+  found
 }
 
 // Returns the time of each impulse whose strength isn't zero.
