@@ -14,6 +14,7 @@ right, and then the starting values.
     tmp/main "x'' + 4x = 3 sin(2t) u(pi - t)" "x(0) = 0, x'(0) = 0"
     tmp/main "0.5q'' + 20q' + q/1e-4 = 100 sin(100pi t)" "q(0) = 0, q'(0) = 0"
     tmp/main "y' + y = t - ramp(t - 2)" "y(0) = 1/2"
+    tmp/main "2y'' + 8y = 6 delta(t - pi)" "y(0) = 1, y'(0) = 0"
 
 | For | Write |
 |-|-|
@@ -23,10 +24,21 @@ right, and then the starting values.
 | A ramp | `t`, `ramp(t - 2)` |
 | Waves and exponentials | `sin(2t + 1)`, `cos`, `sinh`, `cosh`, `e^(-3t)`, `exp(-3t)` |
 | Anything made of those | Sums, products and whole powers, as in `t^2 e^(-t) sin(t) u(t - pi)` |
+| An impulse, added to or multiplied by any of those | `delta(t - 2)`, `δ(t)`, `t^2 delta(4 - 2t)` |
 
 It exits with 0 for an answer, and with 2 for a mistake in what was typed. If it can't split a
 denominator, as for `y''' + y' + y = 1`, it prints the working up to there, names the factor and
 exits with 1.
+
+`delta(kt - b)` is an impulse at b/k, of strength 1/|k|, and a factor multiplies that by its value at
+that time. At 2, `u(t - 2)` is on and `u(2 - t)` is off. Impulses at the same time add up, and one
+before 0 is dropped. One at 0 counts in full, and the starting values hold just before it. At each
+impulse, the derivative one below the equation's order jumps by the strength divided by the leading
+coefficient. [test/hammer.out](test/hammer.out) is a complete example.
+
+These are mistakes in typing: an impulse times another, or times the unknown; one in a power, a
+divisor, a function's brackets or a starting value; one with a prime; and one whose bracket isn't
+kt - b, with k not zero.
 
 An exponential that's lost its superscript or its brackets could be read as something else. So these
 three forms are refused as mistakes in typing, wherever they stand. A pasted − counts as a minus sign.
@@ -37,9 +49,9 @@ three forms are refused as mistakes in typing, wherever they stand. A pasted −
 | A number written with e, followed with no space by `t` or `(` | `5e-2t`, `5e-2(t - 1)`, `sin(1e3t)` | `5e^(-2t)` | `5e-2 t`, `5e-2*t` |
 | An exponent of e that doesn't begin with `(`, followed by `/`, with or without spaces | `e^-t/2`, `e^-(t - 1) / 2` | `e^(-t/2)` | `e^(-t)/2` |
 
-A paste with a space in it, such as `3e -t`, is still read as it stands, and so are `5e-2πt` and
-`5e-1/2t`. So look at the working's first line, which states the problem as it was read. That problem
-can be typed back in, and gets the same working.
+A paste with a space in it, such as `3e -t`, is still read as it stands, and so are `5e-2πt`,
+`5e-1/2t` and `e^t-1`, which are 0.05 pi t, t/4 and `e^t` minus 1. So look at the working's first line,
+which states the problem as it was read. That problem can be typed back in, and gets the same working.
 
 With fractions for coefficients, it splits every product of linear and quadratic factors that have
 fractions for coefficients, and so every equation of order 1 or 2. It also splits some others, such
@@ -48,25 +60,32 @@ numbers, so `s^3 - 2` and `s^2 + s + pi^2` aren't split. A refusal doesn't show 
 roots: it misses those of `s^3 + pi s^2 + s + pi`.
 
 A lecture's problem takes well under a second. There's no limit on size, but 20 harmonics of
-`sin(pi t)` take about 6 seconds, 200 switches take about 15 and print 12 MB, and a power such as
-`t^1000000` won't finish.
+`sin(pi t)` take about 6 seconds, 200 switches or impulses take about 15 and print 12 MB, and a power
+such as `t^1000000` won't finish.
 
 ## How far to trust it
 
 **Checked on every run.** The answer's formula for each stretch is differentiated and put back in the
-equation, and compared with the starting values and across each switch. If that fails, the command
-panics and prints no answer. So it's checked, and not proved, that the solver is right.
+equation, and compared with the starting values and across each switch and impulse. If that fails, the
+command panics and prints no answer. So it's checked, and not proved, that the solver is right, and
+that it gives each jump its size.
 
 **Proved,** for calls that return. Each line says where its proof stops.
 - No answer is printed without passing that check. The printing is only tested, and that includes the
   first lines of the answer, which are put together from the inverses and not from the checked formulas.
-- Formulas pass just if there's one for each stretch, each satisfies the equation there, the first has
-  the starting values, and neither the answer nor a derivative below the equation's order jumps at a
-  switch. The proof takes on trust the differentiating, evaluating, adding and comparing of formulas,
-  and the adding up of the equation's two sides. Those are only tested, and the solver shares most of
-  that arithmetic. The check is given the equation as it was read, so it can't catch a misreading.
+- Formulas pass just if there's one for each stretch, each satisfies the equation there, and the answer
+  and its derivatives below the equation's order carry straight on from the starting values and across
+  each switch, but for the jumps below. The proof takes on trust the differentiating, evaluating, adding,
+  scaling and comparing of formulas, and the adding up of the equation's two sides. Those are only
+  tested, and the solver shares most of that arithmetic. The check is given the equation as it was read,
+  so it can't catch a misreading.
+- In formulas that pass, every impulse whose strength isn't zero begins a stretch. There, even at 0, the
+  derivative one below the equation's order jumps, and the jump times the leading coefficient is exactly
+  the strength. It jumps nowhere else, and no lower derivative ever jumps. Working out an impulse's time
+  and strength is only tested, and so is finding that a strength is zero.
 - The stretches run from 0 with no gap and no end, and a new one begins just at each of the input's
-  switches. That they're in order is checked on every run.
+  switches, and at each impulse that's found to have some strength. That they're in order is checked on
+  every run.
 - The exponents found to be resonant are just those whose factor divides the characteristic polynomial
   with no remainder, among the terms of the input that don't cancel. None is found twice. A term is
   left out just if its group of waves is found to come to zero. That finding, the division, and giving
@@ -84,9 +103,11 @@ panics and prints no answer. So it's checked, and not proved, that the solver is
 
 **Only tested.**
 - Reading the equation, and printing the working. test/working.py shares no code with the program. It
-  compares the printed equations with numerical integration, and works out for itself the resonance,
-  which terms fade and what happens in the long run. It also reads refusals, and fails if a step is
-  missing. It uses floating point, so the near misses that are too fine for that are in the other tests.
+  compares the printed equations with numerical integration, and works out for itself each impulse's
+  strength and jump, the resonance, which terms fade and what happens in the long run. It also reads
+  refusals, and fails if a step is missing. It uses floating point, so the near misses that are too fine
+  for that are in the other tests.
+- An impulse in the wrong place is refused.
 - The three ambiguous forms are refused, in the equation and in the starting values, and what only
   looks like them is read as it stands. The stated problem reads back the same.
 - The arithmetic that the check trusts is compared with floating point, and generated wrong answers
