@@ -2,9 +2,9 @@
 
 ## Open questions about the spec
 
-- **Should an impulse of zero strength be mentioned in steps 1 and 9?** Here `t delta(t)` is stated
-  and shown to be 0 in step 2, and otherwise counts as no impulse. So step 1 doesn't say when the
-  starting values hold, and the check has its usual lines.
+- **Is it right to refuse the second derivative of a jump, as in `(u(t - 1))''`?** A primed bracket
+  may hold steps, but this is an impulse with a prime, and its answer would break rules 2 and 9. So
+  it's a mistake in typing, as `delta'(t - 1)` is.
 
 ## Rules that must always hold
 
@@ -24,6 +24,9 @@
    divided by the leading coefficient. It jumps nowhere else, and no lower derivative ever jumps. No
    answer is printed unless it has passed a check of that.
 10. The rules on impulses change the working of no problem that has none.
+11. A prime differentiates the whole of the bracket that it follows, and nothing outside it. So where
+    the bracket jumps after 0, its derivative has an impulse whose strength is the jump.
+12. The rules on primed brackets change the working of no problem that has none.
 
 ## Other rules
 
@@ -34,6 +37,8 @@ The owner has settled these.
 - Any exact match is resonance, even at 0, as for `y'' = 1`, or where the response fades, as for
   `y' + y = e^(-t)`. The report says whether it fades or grows.
 - An impulse after 0 begins a new stretch, unless the total strength at that time is zero.
+- An impulse of zero strength, such as `t delta(t)`, is stated and shown to be 0 in step 2, and
+  otherwise counts as no impulse. So steps 1 and 9 don't mention it.
 - An impulse has no exponent, so it's never resonance, even when blows are timed to the swing.
 - The stated problem has one impulse for each time, after the other terms and in order of time, with
   the factor that's on at that time still a function of t. Step 2 takes the impulses last.
@@ -57,6 +62,13 @@ The rest are the program's own choices.
 - An impulse whose factor is zero for every t, as in `u(2 - t) delta(t - 2)`, isn't stated.
 - A strength whose terms cancel, such as 4 cos(pi/5) - 1 - sqrt(5), is zero.
 - A strength such as 1 + sin(1) is transformed a term at a time, as a step's height is.
+- The impulse from a bracket's jump is stated with the jump as its factor, so `(t u(t - 2))'` is
+  `u(t - 2) + 2 delta(t - 2)`. A jump whose terms cancel gives no impulse.
+- That impulse is refused wherever a typed one is, as in `(u(t - 1))'^2` or `(0 (u(t - 1))')'`.
+- A primed bracket with the unknown in it is refused even if that cancels, as in `(y - y + t)'`. So are
+  `y(t)'`, and a prime after an exponent's brackets whatever the base or sign, as in `2^-(t)'`.
+- A primed bracket may stand wherever its derivative could, as in `sin((t^2)')` or `(2t)' y`. There
+  can't be a space before its prime.
 - Every stretch is separated into fading and lasting terms, by how they'd behave if it went on. Only
   the last stretch says what happens in the long run.
 - A factor that can't be split doesn't prevent an answer if the whole of it cancels.
