@@ -78,6 +78,23 @@ pub fn Switched.mul(self, other: Switched) -> Switched {
   product
 }
 
+// A piece that switches on after 0 makes the sum jump by its value there, which gives an impulse.
+pub fn Switched.derivative(self) -> Switched {
+  require @impulses.is_empty()
+
+  slopes = @pieces.map(piece => Piece { ..piece, signal: piece.signal.derivative() })
+  jumps = @pieces
+    .filter(piece => not piece.start.is_zero())
+    .map(piece => Impulse { time: piece.start, factor: piece.jump() })
+
+  Switched {
+    pieces: slopes.filter(piece => not piece.signal.is_zero()),
+    impulses: jumps.filter(each => not each.factor.is_zero()),
+  }
+}
+
+fn Piece.jump(self) -> Signal { balance.without_balanced(@signal.at(@start)) }
+
 // Returns none if there's an impulse, or anything switches after 0.
 pub fn Switched.to_signal(self) -> Signal? {
   if not @impulses.is_empty() { return none }

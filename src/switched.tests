@@ -1,4 +1,4 @@
-import ./samples { Small }
+import ./samples { SampleTerms, Small, is_close, sample_value, signal_of, value_of }
 
 data Step { start: Small, height: Small }
 
@@ -81,4 +81,47 @@ test "an impulse whose factor is zero at its time begins no stretch" {
     impulse(samples.formula(time).to_number() else panic("it's a number"), samples.formula(factor))
   expect input.impulses[0].strength().is_zero()
   expect input.stretches().size == 1 and input.to_signal() is none
+}
+
+test "the derivative of steps is an impulse for each one after 0" (steps: [Step]) {
+  expect of_steps(steps).derivative() == of_blows(steps.filter(step => step.start > 0))
+}
+
+test "a piece that starts from zero has no impulse in its derivative" {
+  (time, text) = each(("1", "t - 1"), ("pi", "sin(t)"), ("pi/5", "4cos(t) - 1 - sqrt(5)"))
+  start = samples.formula(time).to_number() else panic("it's a number")
+  f = samples.formula(text)
+  expect from(start, f).derivative() == from(start, f.derivative())
+}
+
+// Integrates over one unit of time, by Simpson's rule.
+fn area_from(f: Signal, start: Int) -> F64 {
+  strips = 1200
+  var total = 0.0
+  for at in 0..=strips {
+    weight = if at == 0 or at == strips { 1.0 } else if at % 2 == 1 { 4.0 } else { 2.0 }
+    total += weight * value_of(f, F64(start) + F64(at) / F64(strips))
+  }
+
+  total / F64(3 * strips)
+}
+
+type Switches = List<(Small, SampleTerms)> where it.size <= 3
+
+test "a derivative and its impulses integrate to the whole change since 0" (switches: Switches) {
+  var input = zero(), change = 0.0
+  for (start, terms) in switches {
+    input = input.add(from(Number.whole(start), signal_of(terms)))
+    change += sample_value(terms, 3.0)
+    if start <= 0 { change -= sample_value(terms, 0.0) }
+  }
+
+  slope = input.derivative()
+  var area = 0.0
+  for start in 0..3 {
+    area += area_from(slope.formula_from(Number.whole(start)), start)
+  }
+
+  for blow in slope.impulses { area += value_of(blow.strength(), 0.0) }
+  expect is_close(area, change)
 }
