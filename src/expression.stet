@@ -8,6 +8,7 @@ import ./rational { Rational }
 
 const digits = ascii_set("0123456789")
 const letters = ascii_set_where(c => c is 'a'..='z' | 'A'..='Z')
+const signs_and_spaces = ascii_set_where(c => c is '+' | '-' or c.is_space())
 
 // `unknown` is the letter that stands for the function to be found.
 pub fn parse(edit input: Scanner, unknown: Str) -> Linear {
@@ -54,6 +55,7 @@ fn parse_factor(edit input: Scanner, unknown: Str) -> Linear {
 
   is_bracketed = input.skip_to_token() == '('
   at = input.offset()
+  refuse_primed_bracket(input, "an exponent's")
   exponent = parse_factor(edit input, unknown)
   base.refuse_impulse("in a power", at)
   exponent.refuse_impulse("in a power", at)
@@ -90,6 +92,7 @@ fn parse_atom(edit input: Scanner, unknown: Str) -> Linear {
       }
     }
 
+    refuse_primed_bracket(input, "a function's")
     return function.apply(parse_bracketed(edit input, unknown), at)
   }
 
@@ -108,6 +111,22 @@ fn parse_bracketed(edit input: Scanner, unknown: Str) -> Linear {
   if not input.eat_token(")") { fail Mistake { at: input.offset(), message: "expected )" } }
 
   inside
+}
+
+// Fails if what comes next, after any signs, is a bracket with a prime. In sin(t)' or e^(-t)', the
+// prime could be meant for the bracket or for the whole.
+fn refuse_primed_bracket(input: Scanner, owner: Str) {
+  var ahead = input
+  ahead.skip_while(signs_and_spaces)
+  if ahead.peek_byte() != '(' { return }
+
+  at = ahead.offset() + first_bracket(ahead.rest).size + 1
+  if input.text.get(at) == '\'' {
+    fail Mistake {
+      at,
+      message: "a prime can't follow {owner} brackets. Write a derivative as in (sin(t))' or (e^(-t))'",
+    }
+  }
 }
 
 // Reads the bracket that follows delta. Whatever is wrong in it, the message names the impulse.
@@ -151,6 +170,13 @@ fn parse_derivative(edit input: Scanner, unknown: Str) -> Linear {
     }
 
     fail Mistake { at, message: "in the equation, {unknown} can only be taken at the time t" }
+  }
+
+  if input.peek_byte() == '\'' {
+    fail Mistake {
+      at: input.offset(),
+      message: "a prime can't follow the unknown's brackets. Write it as in {unknown}'(t)",
+    }
   }
 
   linear.derivative(order)

@@ -91,12 +91,13 @@ fn ends_with_impulse(text: Str) -> Bool {
   text[..start].trim_end().ends_with(delta) or text[start..].contains(delta)
 }
 
-// The unknown is the letter that has the first prime.
+// The unknown is the letter that has the first prime, apart from those on brackets.
 fn find_unknown(text: Str) -> Text {
-  prime = text.find('\'') else fail InvalidProblem {
+  first = text.find('\'') else fail InvalidProblem {
     message: "the equation has no derivative. Write them with primes, as in y'' + 4y = sin(t)",
   }
 
+  prime = find_unbracketed_prime(text) else first
   if prime == 0 or not text[prime - 1].is_letter() {
     fail located(text, Mistake { at: prime, message: "a prime must follow the unknown's letter" })
   }
@@ -108,6 +109,15 @@ fn find_unknown(text: Str) -> Text {
   }
 
   letter
+}
+
+// Finds the first run of primes that doesn't follow a bracket.
+fn find_unbracketed_prime(text: Str) -> Size? {
+  for at, byte in text.bytes {
+    if byte == '\'' and text.get(at - 1) is not some(')' | '\'') { return at }
+  }
+
+  none
 }
 
 // Returns the left side minus the right.
@@ -150,6 +160,10 @@ fn parse_starting_values(conditions: [Text], unknown: Str, order: Int) -> List<N
 fn parse_condition(edit input: Scanner, unknown: Str) -> (Size, Number) {
   if input.text.find_bytes(Function.delta.written) is some(at) {
     fail Mistake { at, message: "an impulse can't be in a starting value" }
+  }
+
+  if input.text.find_bytes(")'") is some(at) {
+    fail Mistake { at: at + 1, message: "a bracket can't have a prime in a starting value" }
   }
 
   example = "expected a starting value, such as {unknown}(0) = 1"

@@ -165,3 +165,46 @@ test "an impulse in the unknown's bracket is named, and one after it isn't" {
   expect complaint("y' + y(t - 1) = delta(t)", "")
     == "in the equation, y can only be taken at the time t"
 }
+
+// Returns the message, and the text from the pointer onward.
+fn pointed_out(equation: Str, conditions: Str) -> (Text, Text) {
+  _ = parse(equation, [conditions]) catch invalid {
+    place = invalid.place else panic("there's no pointer")
+    return (invalid.message, place.text[place.at..])
+  }
+
+  panic("it was accepted")
+}
+
+test "a prime can't follow a function's brackets or an exponent's, on either side" {
+  others: List<(Text, Text)> = [
+    ("sin (2(t - 1))", "a function's"),
+    ("e^(-t)", "an exponent's"),
+    ("e ^ (-(t - 1))", "an exponent's"),
+    ("e^-(t)", "an exponent's"),
+    ("2^ - +(t)", "an exponent's"),
+    ("t^(2)", "an exponent's"),
+    ("t^2^(t)", "an exponent's"),
+    ("y(t)", "the unknown's"),
+    ("y'(t)", "the unknown's"),
+  ]
+  functions = Function.all.filter(function => function is not :delta)
+  (text, owner) =
+    each(others + functions.map(function => ("{function.written}(t)", "a function's")))
+  for equation in ["y' = {text}'' + 1", "y' = {text}\u{2033} + 1", "{text}'' + 1 = y'"] {
+    (message, rest) = pointed_out(equation, "y(0) = 0")
+    expect message.starts_with("a prime can't follow {owner} brackets")
+      and rest.starts_with("'' + 1")
+  }
+}
+
+test "no bracket in a starting value can have a prime" {
+  conditions = each("y(0) = (2t)'", "y(0) = 0(1)′", "y(0) = sqrt(4)'", "y((1)') = 0", "y(0)' = 0")
+  (message, rest) = pointed_out("y'' = 1", "y'(0) = 0, {conditions}")
+  expect message == "a bracket can't have a prime in a starting value" and rest.starts_with("'")
+}
+
+test "if only brackets have primes, there's no unknown" {
+  equation = each("(y + t)' = 1", "y + (t)' = 1", "y + sin(t)' = 1", "y(t)' = 1")
+  expect pointed_out(equation, "y(0) = 0") == ("a prime must follow the unknown's letter", "' = 1")
+}
