@@ -75,7 +75,7 @@ fn parse_factor(edit input: Scanner, unknown: Str) -> Linear {
 fn parse_atom(edit input: Scanner, unknown: Str) -> Linear {
   next = input.skip_to_token()
   at = input.offset()
-  if next == '(' { return parse_bracketed(edit input, unknown) }
+  if next == '(' { return parse_with_primes(edit input, unknown) }
   if next is some('0'..='9' | '.') { return linear.of_number(parse_decimal(edit input)) }
 
   for function in Function.all {
@@ -103,6 +103,13 @@ fn parse_atom(edit input: Scanner, unknown: Str) -> Linear {
   if next is some(byte) and byte.is_letter() { fail unknown_name(edit input, unknown) }
 
   fail Mistake { at, message: "expected a number, a name or a bracket" }
+}
+
+// Reads a bracket, and differentiates it once for each prime that comes straight after.
+fn parse_with_primes(edit input: Scanner, unknown: Str) -> Linear {
+  var value = parse_bracketed(edit input, unknown)
+  while input.eat("'") { value = value.differentiated(input.offset() - 1) }
+  value
 }
 
 fn parse_bracketed(edit input: Scanner, unknown: Str) -> Linear {
@@ -162,6 +169,14 @@ fn parse_euler(edit input: Scanner, unknown: Str) -> Linear {
 
 // Reads what follows the unknown's letter: its primes, and perhaps "(t)".
 fn parse_derivative(edit input: Scanner, unknown: Str) -> Linear {
+  // This looks ahead, so that (t y)' is refused for its prime, and so is (y - y)'.
+  if find_enclosing_prime(input.rest) is some(ahead) {
+    fail Mistake {
+      at: input.offset() + ahead,
+      message: "a bracket with {unknown} in it can't have a prime",
+    }
+  }
+
   order = input.eat_while("'").size
   at = input.offset()
   if not input.eat("(t)") and input.peek_byte() == '(' {
@@ -180,6 +195,21 @@ fn parse_derivative(edit input: Scanner, unknown: Str) -> Linear {
   }
 
   linear.derivative(order)
+}
+
+// Finds the first prime that's on a bracket which opened before this text.
+fn find_enclosing_prime(text: Str) -> Size? {
+  var depth = 0
+  for at, byte in text.bytes {
+    match byte {
+      '(' => depth += 1
+      ')' if depth > 0 => depth -= 1
+      ')' if text.get(at + 1) == '\'' => return at + 1
+      else => {}
+    }
+  }
+
+  none
 }
 
 // Takes a text that begins with a bracket, and returns it up to where that closes.

@@ -206,3 +206,60 @@ test "two operands are read as if each had brackets, unless they make an ambiguo
     }
   }
 }
+
+test "a prime differentiates its whole bracket, before any product or power" {
+  (text, meaning) = each(
+    ("(10 sin(t))'", "10 cos(t)"),
+    ("(7)'", "0"),
+    ("(t^3 + t - cosh(2t))''", "6t - 4cosh(2t)"),
+    ("(t e^(-t))'''", "(3 - t) e^(-t)"),
+    ("(t (t^2)')'", "4t"),
+    ("t (t^2)'", "2t^2"),
+    ("(t^2)'t", "2t^2"),
+    ("(t)(t^2)'(t)", "2t^3"),
+    ("(t^2)'^2", "4t^2"),
+    ("-(t^2)'^2", "-4t^2"),
+    ("t/(e^(2t))'", "t e^(-2t)/2"),
+    ("t^2(t^2)'", "2t^3"),
+    ("e^t (t^2)'", "2t e^t"),
+    ("e^(-t)(t^2)'", "2t e^(-t)"),
+    ("sin(t)(t^2)'", "2t sin(t)"),
+    ("sin((t^2)') e^((t^2)')", "sin(2t) e^(2t)"),
+    ("(2t)' y'", "2y'"),
+    ("delta(t - 1) (t^2)'", "2t delta(t - 1)"),
+  )
+  expect read(text) == read(meaning)
+}
+
+test "a bracket's derivative has an impulse just where it jumps after 0" {
+  (text, meaning) = each(
+    ("(u(t - 1))'", "delta(t - 1)"),
+    ("(u(2t - 2))'", "delta(t - 1)"),
+    ("(u(1 - t))'", "-delta(t - 1)"),
+    ("(u(t - 1)^2)'", "delta(t - 1)"),
+    ("(u(t - 1e-30))'", "delta(t - 1e-30)"),
+    ("(t u(t - 2))'", "u(t - 2) + 2delta(t - 2)"),
+    ("(sin(t) u(1 - t))'", "cos(t) u(1 - t) - sin(1) delta(t - 1)"),
+    ("(u(t) + cos(t) u(t + 1) + u(-t))''", "-cos(t)"),
+    ("(ramp(t))''", "0"),
+    ("(ramp(t - 1))'^2", "u(t - 1)"),
+    ("(ramp(t - 1))''", "delta(t - 1)"),
+    ("(t u(1 - t) + u(t - 1))''", "-delta(t - 1)"),
+    ("((4cos(t) - 1 - sqrt(5)) u(t - pi/5))'", "-4sin(t) u(t - pi/5)"),
+  )
+  expect read(text) == read(meaning)
+}
+
+test "a primed bracket is read as its derivative in brackets, whatever is beside it" {
+  (primed, worked) = each(
+    ("(t^2 + t)'", "(2t + 1)"),
+    ("(3t^2)''", "(6)"),
+    ("(e^(2t))'", "(2e^(2t))"),
+    ("(u(t - 1))'", "(delta(t - 1))"),
+  )
+  for before in ["", "-", "2", "t", "t + ", "t*", "t/", "(t)", "t^2", "e^t", "e", "y ", "sin(t) "] {
+    for after in ["", "t", " - t", "*t", "/2", "^2", " ^ -1", "(t)", "(t)'", "y'", " u(t - 2)"] {
+      expect reading(before + primed + after) == reading(before + worked + after)
+    }
+  }
+}

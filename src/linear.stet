@@ -106,6 +106,18 @@ pub fn Linear.pow(self, exponent: Linear, at: Size) -> Linear {
   product
 }
 
+// `at` is where the prime is.
+pub fn Linear.differentiated(self, at: Size) -> Linear {
+  require @derivatives.is_zero()
+
+  if @has_impulse {
+    fail Mistake { at, message: "the derivative of a jump is an impulse, which can't have a prime" }
+  }
+
+  known = @known.derivative()
+  Linear { known, has_impulse: not known.impulses.is_empty() }
+}
+
 pub fn Linear.to_number(self) -> Number? { (try @to_signal()).to_number() }
 
 pub fn Linear.refuse_impulse(self, place: Str, at: Size) {

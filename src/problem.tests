@@ -34,6 +34,7 @@ test "damaged text is read or refused, with a place that's inside it" (position:
   var chars = each(
     "2y'' + y/3 = t^2 e^(-t) sin(pi t) u(t - 1.5) + sqrt(2)",
     "δ(2t - 1) (t) + y''(t) = (1 - delta(t))/2",
+    "((t^2)' u(t - 1))′ + (y'' + y) (t)' = e^(-t) (ramp(t - 2))''",
   ).char_list()
   at = Int(position) % chars.size
   if new is some(char) { chars[at] = char } else { chars.truncate(at) }
@@ -55,6 +56,7 @@ table Spot    | equation: Str        | conditions: Str {
   later_term  | "y' + y = 1 - # + t" | "y(0) = 0"
   left_side   | "# + y' = y"         | "y(0) = 0"
   switched    | "y' = u(t - 1) (#)"  | "y(0) = 0"
+  primed      | "(#)' = y'"          | "y(0) = 0"
   coefficient | "(1 + 0(#)) y' = 1"  | "y(0) = 0"
   argument    | "y' = sin(t + 0(#))" | "y(0) = 0"
   exponent    | "y' = e^(t + 0(#))"  | "y(0) = 0"
@@ -132,6 +134,13 @@ test "an impulse in the wrong place is refused, even if it's dropped or comes to
   }
 }
 
+test "the impulse from a jump is refused where a typed one is" {
+  equation = each("y' = # #", "y' = # delta(t)", "y' = # y", "y' = #^2", "y' = 1/#", "y' = sin(#)")
+  typed = complaint(equation.replace("#", "delta(t - 1)"), "y(0) = 0")
+  expect typed.starts_with("an impulse can't be")
+  expect complaint(equation.replace("#", "(u(t - 1))'"), "y(0) = 0") == typed
+}
+
 test "an impulse's bracket has to be a line that isn't level" {
   inside = each("2", "0t", "t - t", "t^2 - 1", "sin(t)", "y", "t - e", "t - u(t - 1)")
   expect complaint("y' = delta({inside})", "y(0) = 0").starts_with("an impulse's bracket must be")
@@ -150,7 +159,8 @@ test "an impulse with a prime is refused, before or after the unknown's first pr
 }
 
 test "a stray prime that isn't on the impulse isn't blamed on it" {
-  expect complaint("y' = delta(t) + (t)'", "") == "expected an operator or the end"
+  expect complaint("y' = delta(t) + (t) '", "") == "expected an operator or the end"
+  expect complaint("y' = delta(t) + (t)'", "y(0) = 0") == "accepted"
   expect complaint("é))' = delta(t)", "") == "a prime must follow the unknown's letter"
 }
 
@@ -207,4 +217,28 @@ test "no bracket in a starting value can have a prime" {
 test "if only brackets have primes, there's no unknown" {
   equation = each("(y + t)' = 1", "y + (t)' = 1", "y + sin(t)' = 1", "y(t)' = 1")
   expect pointed_out(equation, "y(0) = 0") == ("a prime must follow the unknown's letter", "' = 1")
+}
+
+test "a primed bracket may be on either side, and its primes may be pasted" {
+  primes = each("''", "′′", "’’", "\u{2033}", "”", "\"", "′'")
+  letter = each("y", "i", "n", "a", "p")  // Most of these are in a name in the bracket too.
+  input = "(sin(pi t) + ramp(t - 1)){primes}"
+  typed = parse("{letter}' = delta(t - 1) - pi^2 sin(pi t)", ["{letter}(0) = 0"])
+  for equation in ["{letter}' = {input}", "{input} = {letter}'", "({letter}' - {input}) = 0"] {
+    expect parse(equation, ["{letter}(0) = 0"]) == typed
+  }
+}
+
+test "a bracket with the unknown in it can't have a prime, whatever else is in it" {
+  inside = each("y", "y + t", "y'(t)", "t y", "y^2", "y - y + t", "sin(t + 0y)", "(1 + (y)) (t)'")
+  for equation in ["y' = 2({inside})' + 1", "({inside})' + 1 = y'"] {
+    (message, rest) = pointed_out(equation, "y(0) = 0")
+    expect message == "a bracket with y in it can't have a prime" and rest.starts_with("' + 1")
+  }
+}
+
+test "a jump can't be differentiated twice" {
+  text = each("(u(t - 1))'", "(ramp(t - 1))''", "(t (u(1 - t))')", "(0 (u(t - 1))')")
+  expect pointed_out("y' = {text}' + 1", "y(0) = 0")
+    == ("the derivative of a jump is an impulse, which can't have a prime", "' + 1")
 }
