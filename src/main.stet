@@ -13,9 +13,11 @@ import ./solve
 //
 //   laplace "y'' + 4y = 3 sin(2t) u(t - pi)" "y(0) = 1" "y'(0) = 0"
 //   laplace "2y'' + 8y = 6 delta(t - pi)" "y(0) = 1" "y'(0) = 0"
+//   laplace "i'' + 2i' + 5i = (10 sin(t))'" "i(0) = 0" "i'(0) = 0"
 //
 // The input can use t, e^(...), sin, cos, sinh, cosh, the step u(t - a) and ramp(t - a).
 // An impulse is delta(t - a) or δ(t - a). With one at 0, the starting values hold just before it.
+// A prime straight after a bracket of the input differentiates it. A jump after 0 gives an impulse.
 // Numbers are exact, and can use decimals, fractions, pi and sqrt(...).
 data Options { equation: cli.AnyText, starting_values: List<Text> }
 

@@ -237,3 +237,66 @@ test "so is one in a starting value" with scenarios {
 test "the help shows how to write an impulse" with scenarios {
   with_tool(() => { expect run_command("--help").stdout.contains("delta(t - a)") })
 }
+
+const primed_supply_working: [u8] = embed "../test/primed_supply.out"
+const primed_twice_working: [u8] = embed "../test/primed_twice.out"
+const primed_products_working: [u8] = embed "../test/primed_products.out"
+const primed_ramp_working: [u8] = embed "../test/primed_ramp.out"
+
+test "the whole workings for primed brackets" with scenarios {
+  with_tool(() => {
+    expect laplace("i'' + 2i' + 5i = (10 sin(t))'", "i(0) = 0, i'(0) = 0")
+      == CommandResult { stdout: primed_supply_working.utf8_lossy() }
+    expect laplace("(t e^(-t))\u{2033} = y' + 2y", "y(0) = 1")
+      == CommandResult { stdout: primed_twice_working.utf8_lossy() }
+    expect laplace("y' + y = t (t^2)' + (t^2)'^2 + (7)'", "y(0) = 0")
+      == CommandResult { stdout: primed_products_working.utf8_lossy() }
+    expect laplace("x'' + 3x' + 2x = 3(ramp(t - 1))' + 2 ramp(t - 1)", "x(0) = 0, x'(0) = 0")
+      == CommandResult { stdout: primed_ramp_working.utf8_lossy() }
+  })
+}
+
+test "a bracket that jumps gets the working of its derivative, as typed or as stated"
+    with scenarios {
+  (primed, typed) = each(
+    ("(5u(t - 1) + u(t))'", "5delta(t - 1)"),
+    ("(e^t u(1 - t))'", "e^t u(1 - t) - e delta(t - 1)"),
+    ("((t + sin(t)) u(t - 2))'", "(1 + cos(t)) u(t - 2) + (2 + sin(2)) delta(t - 2)"),
+    ("(sin(t) u(t - pi))''", "-sin(t) u(t - pi) - delta(t - pi)"),
+  )
+  with_tool(() => {
+    first = laplace("i'' + 2i' + 5i = {primed}", "i(0) = 0, i'(0) = 1")
+    stated = first.stdout.lines()
+    expect first.exit_code == 0 and laplace(stated[1].trim(), stated[2].trim()) == first
+    expect laplace("i'' + 2i' + 5i = {typed}", "i(0) = 0, i'(0) = 1") == first
+  })
+}
+
+test "a misplaced prime is pointed out, and nothing is solved" with scenarios {
+  advice = "Write a derivative as in (sin(t))' or (e^(-t))'"
+  (equation, column, message) = each(
+    ("y' + (y + t)' = 1", 12, "a bracket with y in it can't have a prime"),
+    ("y' + y = sin(t)'", 15, "a prime can't follow a function's brackets. {advice}"),
+    ("y' + y = e^(-t)'", 15, "a prime can't follow an exponent's brackets. {advice}"),
+  )
+  with_tool(() => {
+    expect laplace(equation, "y(0) = 0") == CommandResult {
+      exit_code: 2,
+      stderr: "laplace: {message}\n  {equation}\n  {" ".repeat(column)}^\n",
+    }
+  })
+}
+
+test "so is a primed bracket in a starting value" with scenarios {
+  with_tool(() => {
+    message = "a bracket can't have a prime in a starting value"
+    expect laplace("y' + y = 1", "y(0) = (2t)'") == CommandResult {
+      exit_code: 2,
+      stderr: "laplace: {message}\n  y(0) = (2t)'\n             ^\n",
+    }
+  })
+}
+
+test "the help shows how to write a bracket's derivative" with scenarios {
+  with_tool(() => { expect run_command("--help").stdout.contains("(10 sin(t))'") })
+}
