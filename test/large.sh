@@ -59,3 +59,11 @@ input=0
 for k in $(seq 60); do input="$input + delta(t - $k)"; done
 "$PROGRAM" "y'' + y' + y = t sin(t) ($input)" "$(at_rest 2)" > out
 test "$(grep -c 'as the input does' out)" = 60
+
+# The derivative of a square wave with 60 switches, and a thousandth derivative.
+input=1
+for k in $(seq 60); do input="$input + 2(-1)^$k u(t - $k)"; done
+"$PROGRAM" "y'' + y' + y = ($input)'" "$(at_rest 2)" > out
+test "$(grep -c "y' jumps by 2 at" out) $(grep -c "y' jumps by -2 at" out)" = "30 30"
+"$PROGRAM" "y' = (t e^t)$(printf "'%.0s" $(seq 1000))" "$(at_rest 1)" > out
+grep -qF "y' = 1000e^t + t e^t" out

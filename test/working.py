@@ -3,7 +3,7 @@
 
 This shares nothing with the program. It takes transforms by numerical integration, compares the
 answer with a Runge-Kutta solution, and finds the exponents of a formula by modes.py.
-An argument sets how many random problems to try without impulses, and how many with them.
+An argument sets how many random problems to try of each kind: plain, with impulses and with a prime.
 """
 import cmath
 import math
@@ -232,9 +232,10 @@ def check_refusal(run, unsplit):
     assert run.stderr == f"laplace: can't split {unsplit} exactly\n", run.stderr
 
 
-def check_problem(coefficients, source, start, unsplit=None):
+def check_problem(coefficients, source, start, unsplit=None, typed=None):
+    """`typed` is what the program is given as the input, if that isn't `source` itself."""
     primed = ["y" + "'" * order for order in range(len(coefficients))]
-    equation = " + ".join(f"({c}) {y}" for c, y in zip(coefficients, primed)) + " = " + source
+    equation = " + ".join(f"({c}) {y}" for c, y in zip(coefficients, primed)) + " = " + (typed or source)
     arguments = [equation] + [f"{y}(0) = {value}" for y, value in zip(primed, start)]
     run = subprocess.run([os.environ["PROGRAM"], *arguments], capture_output=True, text=True)
     values = [eval(compiled(str(c)), BUILT_IN) for c in coefficients]
@@ -250,6 +251,16 @@ def check_problem(coefficients, source, start, unsplit=None):
     except Exception:
         print("failed for", arguments)
         raise
+
+
+def check_derivative(coefficients, source, start):
+    """The transform of f' is s F(s) - f(0), and that takes in every jump after 0."""
+    typed = f"({source})'"
+    working = subprocess.check_output([os.environ["PROGRAM"], f"{typed} = y'", "y(0) = 0"], text=True)
+    stated = working.splitlines()[1].split(" = ")[1]
+    at_zero = function(source, "t", BUILT_IN)(0)
+    expect_close([transform_of(stated, BUILT_IN) + at_zero, S * transform_of(source, BUILT_IN)], typed)
+    check_problem(coefficients, stated, start, typed=typed)
 
 
 def check_working(working, coefficients, source, start):
@@ -420,9 +431,16 @@ check_problem([1, 1], "(4cos(t) - 1 - sqrt(5)) delta(t - pi/5) + t delta(t - 1) 
 check_problem([1, 1, 0, 1], "delta(t) + t delta(t - 1/2)", [0, 1, 0], unsplit="s^3 + s + 1")
 check_problem([1, 1, 0, 1], "delta(t)", [0, 0, -1])
 
+# Derivatives of a road with a kerb, of a supply that's cut off, and of one that resonates.
+check_derivative([2, 3, 1], "u(t) + 3 ramp(t - 1/2) + t u(t - sqrt(2))", [0, 0])
+check_derivative([5, 2, 1], "10 cos(t) u(1 - t) + cos(t) u(t - pi/2)", [0, 1])
+check_derivative([4, 0, 1], "sin(t)^2 u(t - pi/5)", [1, 0])
+
 generator = random.Random(1)
 count = int(sys.argv[1]) if sys.argv[1:] else 60
 for _ in range(count):
     check_problem(*random_problem(generator))
 for _ in range(count):
     check_problem(*random_problem(generator, impulse_count=generator.randint(1, 3)))
+for _ in range(count):
+    check_derivative(*random_problem(generator))
