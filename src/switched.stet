@@ -123,10 +123,16 @@ pub fn Switched.stretches(self) -> List<Stretch> {
     steps + @impulse_times().filter(time => not time.is_zero() and not steps.has(time)),
   )
 
+  // The switches keep their order, with or without impulses between them.
+  claim if @impulses.is_empty() { identical(result[1..].map(stretch => stretch.start), steps) }
+  claim identical(
+    result[1..].map(stretch => stretch.start).filter(start => steps.has(start)),
+    steps,
+  )
+
   switches = @pieces.map(piece => piece.start).filter(start => not start.is_zero())
-  var starts =
-    switches + @impulse_times().filter(time => not time.is_zero() and not switches.has(time))
-  starts.sort_with((a, b) => a.compare(b) < 0)
+  blows = @impulse_times().filter(time => not time.is_zero() and not switches.has(time))
+  starts = merged(switches, blows)
   found = List.filled_by(starts.size + 1, at => Stretch {
     start: if at == 0 { Number.whole(0) } else { starts[at - 1] },
     end: if at < starts.size { starts[at] } else { none },
@@ -134,6 +140,26 @@ pub fn Switched.stretches(self) -> List<Stretch> {
 
   prove identical(found[1..].map(stretch => stretch.start), starts)
   found
+}
+
+// Puts the time of each blow in its place among the switches, which are already in order.
+fn merged(switches: [Number], blows: [Number]) -> List<Number> {
+  proved require every time in blows { not switches.has(time) }
+  claim is_permutation(result, switches + blows)
+  claim if blows.is_empty() { identical(result, switches) }
+  claim identical(result.filter(start => switches.has(start)), switches)
+
+  var starts = copy switches
+  proof filter_all(switches, start => switches.has(start))
+  for done, time in blows {
+    invariant is_permutation(starts, switches + blows[..done])
+    invariant identical(starts.filter(start => switches.has(start)), switches)
+
+    at = starts.partition_point(start => start.compare(time) < 0)
+    starts.insert(at, time)
+  }
+
+  starts
 }
 
 // Returns the time of each impulse whose strength isn't zero.
