@@ -82,6 +82,32 @@ pub fn Switched.mul(self, other: Switched) -> Switched {
 pub fn Switched.derivative(self) -> Switched {
   require @impulses.is_empty()
 
+  // Every piece is differentiated, and keeps its start. No other piece is made up.
+  claim every piece in @pieces {
+    slope = piece.signal.derivative()
+    slope.is_zero() or result.pieces.count_of(Piece { start: piece.start, signal: slope }) > 0
+  }
+
+  claim every made in result.pieces {
+    any piece in @pieces {
+      identical(made.start, piece.start) and identical(made.signal, piece.signal.derivative())
+    }
+  }
+
+  // No jump after 0 is lost.
+  claim every piece in @pieces {
+    piece.start.is_zero()
+      or piece.jump().is_zero()
+      or result.impulses.count_of(Impulse { time: piece.start, factor: piece.jump() }) > 0
+  }
+
+  // Nothing is struck at 0, or where the signal carries straight on.
+  claim every made in result.impulses {
+    not made.time.is_zero() and not made.factor.is_zero() and any piece in @pieces {
+      identical(made.time, piece.start) and identical(made.factor, piece.jump())
+    }
+  }
+
   slopes = @pieces.map(piece => Piece { ..piece, signal: piece.signal.derivative() })
   jumps = @pieces
     .filter(piece => not piece.start.is_zero())
