@@ -199,6 +199,8 @@ fn parse_derivative(edit input: Scanner, unknown: Str) -> Linear {
 
 // Finds the first prime that's on a bracket which opened before this text.
 fn find_enclosing_prime(text: Str) -> Size? {
+  if not text.contains(")'") { return none }  // This is much quicker than counting brackets.
+
   var depth = 0
   for at, byte in text.bytes {
     match byte {
