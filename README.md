@@ -15,6 +15,7 @@ right, and then the starting values.
     tmp/main "0.5q'' + 20q' + q/1e-4 = 100 sin(100pi t)" "q(0) = 0, q'(0) = 0"
     tmp/main "y' + y = t - ramp(t - 2)" "y(0) = 1/2"
     tmp/main "2y'' + 8y = 6 delta(t - pi)" "y(0) = 1, y'(0) = 0"
+    tmp/main "i'' + 2i' + 5i = (10 sin(t))'" "i(0) = 0, i'(0) = 0"
 
 | For | Write |
 |-|-|
@@ -25,6 +26,7 @@ right, and then the starting values.
 | Waves and exponentials | `sin(2t + 1)`, `cos`, `sinh`, `cosh`, `e^(-3t)`, `exp(-3t)` |
 | Anything made of those | Sums, products and whole powers, as in `t^2 e^(-t) sin(t) u(t - pi)` |
 | An impulse, added to or multiplied by any of those | `delta(t - 2)`, `δ(t)`, `t^2 delta(4 - 2t)` |
+| The derivative of a bracket | `(10 sin(t))'`, `(t e^(-t))''`, `3(ramp(t - 1))'` |
 
 It exits with 0 for an answer, and with 2 for a mistake in what was typed. If it can't split a
 denominator, as for `y''' + y' + y = 1`, it prints the working up to there, names the factor and
@@ -39,6 +41,16 @@ coefficient. [test/hammer.out](test/hammer.out) is a complete example.
 These are mistakes in typing: an impulse times another, or times the unknown; one in a power, a
 divisor, a function's brackets or a starting value; one with a prime; and one whose bracket isn't
 kt - b, with k not zero.
+
+A prime straight after a bracket differentiates the whole bracket, on either side of the equation and
+before any product or power. So `t (t^2)'` is `2t^2`, and `(t^2)'^2` is `4t^2`. The working states the
+problem with the derivative worked out. Where the bracket jumps after 0, that has an impulse:
+`(t u(t - 2))'` is `u(t - 2) + 2 delta(t - 2)`. A switch at or before 0 has already happened, so
+`(u(t))'` is 0.
+
+These are mistakes in typing too: a prime on a bracket with the unknown in it; one straight after a
+function's brackets or an exponent's, as in `sin(t)'` or `e^(-t)'`; and a primed bracket in a starting
+value. So is the second derivative of a jump, as in `(u(t - 1))''`, which is an impulse with a prime.
 
 An exponential that's lost its superscript or its brackets could be read as something else. So these
 three forms are refused as mistakes in typing, wherever they stand. A pasted − counts as a minus sign.
@@ -84,8 +96,11 @@ that it gives each jump its size.
   the strength. It jumps nowhere else, and no lower derivative ever jumps. Working out an impulse's time
   and strength is only tested, and so is finding that a strength is zero.
 - The stretches run from 0 with no gap and no end, and a new one begins just at each of the input's
-  switches, and at each impulse that's found to have some strength. That they're in order is checked on
-  every run.
+  switches, and at each impulse that's found to have some strength. They keep the order of the input's
+  switches, with or without impulses. That their times rise is checked on every run.
+- The derivative of a bracket has the derivative of each formula that switches on in it, from the same
+  time, and an impulse for each jump that's found after 0. It has no other formula or impulse.
+  Differentiating a formula and sizing a jump are only tested, and so is that none is counted twice.
 - The exponents found to be resonant are just those whose factor divides the characteristic polynomial
   with no remainder, among the terms of the input that don't cancel. None is found twice. A term is
   left out just if its group of waves is found to come to zero. That finding, the division, and giving
@@ -107,7 +122,9 @@ that it gives each jump its size.
   strength and jump, the resonance, which terms fade and what happens in the long run. It also reads
   refusals, and fails if a step is missing. It uses floating point, so the near misses that are too fine
   for that are in the other tests.
-- An impulse in the wrong place is refused.
+- An impulse or a prime in the wrong place is refused.
+- A prime takes the whole of its bracket and nothing outside it. The derivative, with its impulses, is
+  compared with numerical integration.
 - The three ambiguous forms are refused, in the equation and in the starting values, and what only
   looks like them is read as it stands. The stated problem reads back the same.
 - The arithmetic that the check trusts is compared with floating point, and generated wrong answers
