@@ -77,47 +77,51 @@ such as `t^1000000` won't finish.
 
 ## How far to trust it
 
-**Checked on every run.** The answer's formula for each stretch is differentiated and put back in the
+**Checked for every answer.** The formula for each stretch is differentiated and put back in the
 equation, and compared with the starting values and across each switch and impulse. If that fails, the
 command panics and prints no answer. So it's checked, and not proved, that the solver is right, and
-that it gives each jump its size.
+that it gives each jump its size. The check is given the equation as it was read, so it can't catch a
+misreading. The working that's printed before "No answer" isn't checked.
 
-**Proved,** for calls that return. Each line says where its proof stops.
-- No answer is printed without passing that check. The printing is only tested, and that includes the
-  first lines of the answer, which are put together from the inverses and not from the checked formulas.
-- Formulas pass just if there's one for each stretch, each satisfies the equation there, and the answer
-  and its derivatives below the equation's order carry straight on from the starting values and across
-  each switch, but for the jumps below. The proof takes on trust the differentiating, evaluating, adding,
-  scaling and comparing of formulas, and the adding up of the equation's two sides. Those are only
-  tested, and the solver shares most of that arithmetic. The check is given the equation as it was read,
-  so it can't catch a misreading.
-- In formulas that pass, every impulse whose strength isn't zero begins a stretch. There, even at 0, the
-  derivative one below the equation's order jumps, and the jump times the leading coefficient is exactly
-  the strength. It jumps nowhere else, and no lower derivative ever jumps. Working out an impulse's time
-  and strength is only tested, and so is finding that a strength is zero.
-- The stretches run from 0 with no gap and no end, and a new one begins just at each of the input's
-  switches, and at each impulse that's found to have some strength. They keep the order of the input's
-  switches, with or without impulses. That their times rise is checked on every run.
-- The derivative of a bracket has the derivative of each formula that switches on in it, from the same
-  time, and an impulse for each jump that's found after 0. It has no other formula or impulse.
-  Differentiating a formula and sizing a jump are only tested, and so is that none is counted twice.
-- The exponents found to be resonant are just those whose factor divides the characteristic polynomial
-  with no remainder, among the terms of the input that don't cancel. None is found twice. A term is
-  left out just if its group of waves is found to come to zero. That finding, the division, and giving
-  the search the input of each stretch are only tested.
-- Every term of an answer goes into exactly one of the fading and lasting parts, by whether its rate
-  is negative. Finding the sign of a rate is only tested.
-- The long run is judged on the lasting terms that don't cancel. It grows just if one has a rising
-  exponential or a power of t. Otherwise it oscillates just if one is a wave, and settles at their sum
-  if none is. Picking the last stretch for this is only tested.
-- The solver gives an answer just when no denominator has an unsplit factor left, and otherwise names
-  one that's left. Finding the factors is only tested.
+**Proved,** unless the command panics or never finishes. These rules all rest on the arithmetic and
+the printing, which are only tested, as the next list says.
+- No answer is printed without passing the check.
+- An answer passes the check just when all of these hold:
+  - It has one formula for each stretch, and the stretches are in order of time.
+  - Each formula satisfies the equation on its stretch.
+  - The answer and its derivatives below the equation's order carry straight on, from the starting
+    values and across each switch. The next line is the one exception.
+  - Every impulse whose strength isn't zero begins a stretch. There, even at 0, the derivative one
+    below the equation's order jumps by exactly the strength divided by the leading coefficient.
+- The stretches run from 0 with no gap and no end. A new one begins at each of the input's switches
+  and at each impulse whose strength isn't zero, and nowhere else. They keep the order of the input's
+  switches, with or without impulses.
+- Differentiating a bracket loses nothing and makes nothing up. Each formula in it gives its
+  derivative, switched on at the same time, and each jump after 0 gives an impulse. The size of a jump
+  is only tested, and so is that nothing is counted twice.
+- An exponent of the input is found to be resonant just when it's exactly a root of the system, and
+  it's listed once for a stretch. Terms that cancel don't count. Picking out the input that's on in a
+  stretch is only tested, and so is what the report says that the resonance does.
+- Every term of an answer goes into exactly one part: the fading one if it has a falling exponential,
+  and otherwise the lasting one.
+- The long run is judged on the lasting terms that don't cancel. The answer grows if one of them has a
+  rising exponential or a power of t. If not, it oscillates if one is a wave, and otherwise settles at
+  their sum. That these are the last stretch's terms is only tested.
+- There's an answer just when no denominator has an unsplit factor left. Otherwise one that's left is
+  named. Finding and cancelling the factors is only tested, and so is which denominators can be split.
 - Adding, subtracting, negating, multiplying, dividing, ordering and rounding down fractions is exact.
-  Keeping them in lowest terms is only tested, and so is the arithmetic on pi, square roots and
-  polynomials that's built on them. A number with no square root only equals one that has the same form.
+  A number with no square root in it is never taken to equal one that's merely close.
 
 **Only tested.**
-- Reading the equation, and printing the working. test/working.py shares no code with the program. It
+- The rest of the arithmetic, most of which the solver and the check share. That's keeping fractions in
+  lowest terms, working with pi, square roots and polynomials, and finding a number's sign. It's also
+  adding, scaling, differentiating, evaluating and comparing formulas, adding up each side of the
+  equation, and finding that terms cancel. The arithmetic that the check trusts is compared with
+  floating point, and generated wrong answers have to fail the check.
+- Reading the equation, which includes the time of each switch and the time and strength of each
+  impulse.
+- Printing the working. That includes the first lines of the answer, which are put together from the
+  inverses and not from the checked formulas. test/working.py shares no code with the program. It
   compares the printed equations with numerical integration, and works out for itself each impulse's
   strength and jump, the resonance, which terms fade and what happens in the long run. It also reads
   refusals, and fails if a step is missing. It uses floating point, so the near misses that are too fine
@@ -127,5 +131,3 @@ that it gives each jump its size.
   compared with numerical integration.
 - The three ambiguous forms are refused, in the equation and in the starting values, and what only
   looks like them is read as it stands. The stated problem reads back the same.
-- The arithmetic that the check trusts is compared with floating point, and generated wrong answers
-  have to fail the check.
