@@ -300,3 +300,28 @@ test "so is a primed bracket in a starting value" with scenarios {
 test "the help shows how to write a bracket's derivative" with scenarios {
   with_tool(() => { expect run_command("--help").stdout.contains("(10 sin(t))'") })
 }
+
+const switched_supply_working: [u8] = embed "../test/switched_supply.out"
+const switched_wave_working: [u8] = embed "../test/switched_wave.out"
+const three_switches_working: [u8] = embed "../test/three_switches.out"
+
+test "the whole workings for primed brackets that switch at 0" with scenarios {
+  with_tool(() => {
+    expect laplace("i'' + 2i' + 5i = (10 u(t))'", "i(0) = 0, i'(0) = 0")
+      == CommandResult { stdout: switched_supply_working.utf8_lossy() }
+    expect laplace("y' + y = (10 cos(t) u(t))'", "y(0) = 0")
+      == CommandResult { stdout: switched_wave_working.utf8_lossy() }
+    expect laplace("y' + 2y = (u(t + 1) + u(t) - u(t - 1))'", "y(0) = 1")
+      == CommandResult { stdout: three_switches_working.utf8_lossy() }
+  })
+}
+
+test "a jump at 0 can't be differentiated twice" with scenarios {
+  with_tool(() => {
+    message = "the derivative of a jump is an impulse, which can't have a prime"
+    expect laplace("y'' + y = (u(t))''", "y(0) = 0, y'(0) = 0") == CommandResult {
+      exit_code: 2,
+      stderr: "laplace: {message}\n  y'' + y = (u(t))''\n                   ^\n",
+    }
+  })
+}
