@@ -263,3 +263,41 @@ test "a primed bracket is read as its derivative in brackets, whatever is beside
     }
   }
 }
+
+// Each # stands for the time.
+table Ingredient | written: Str {
+  three          | "3"
+  time           | "#"
+  wave           | "cos(# + 1)"
+  decay          | "e^(-#)"
+  on             | "u(#)"
+  off            | "H(-2#)"
+  rising         | "ramp(#)"
+  falling        | "ramp(-#)"
+  earlier        | "u(# + 2)"
+  later          | "u(1 - #)"
+  square         | "(2 - step(#))^2"
+  slope          | "(ramp(3#))'"
+  argument       | "sin(# + ramp(#))"
+  exponent       | "e^(u(#))"
+  divisor        | "1/(1 + u(#))"
+}
+
+type Product = List<Ingredient> where 1 <= it.size <= 3
+type Products = List<Product> where 1 <= it.size <= 3
+
+test "a primed bracket is read just as it would be if all of it came later" (terms: Products) {
+  bracket = terms.map(term => term.map(factor => factor.written).join("*")).join(" - ")
+  text = "({bracket}){each("'", "''", "'''")}"
+  delayed = reading(text.replace("#", "(t - 1)"))
+  prompt = reading(text.replace("#", "t"))
+  expect (prompt is none) == (delayed is none)
+
+  (some(now), some(later)) = (prompt, delayed) else return
+  one = Number.whole(1)
+  expect now.known.impulses.map(blow => (blow.time.add(one), blow.strength()))
+    == later.known.impulses.map(blow => (blow.time, blow.strength()))
+  for time in [Number.whole(0), one] {
+    expect now.known.formula_from(time) == later.known.formula_from(time.add(one)).advanced(one)
+  }
+}

@@ -254,12 +254,12 @@ def check_problem(coefficients, source, start, unsplit=None, typed=None):
 
 
 def check_derivative(coefficients, source, start):
-    """The transform of f' is s F(s) - f(0), and that takes in every jump after 0."""
+    """The transform of f' is s F(s) less f just before 0, and that takes in every jump from 0 on."""
     typed = f"({source})'"
     working = subprocess.check_output([os.environ["PROGRAM"], f"{typed} = y'", "y(0) = 0"], text=True)
     stated = working.splitlines()[1].split(" = ")[1]
-    at_zero = function(source, "t", BUILT_IN)(0)
-    expect_close([transform_of(stated, BUILT_IN) + at_zero, S * transform_of(source, BUILT_IN)], typed)
+    before = function(source, "t", BUILT_IN)(-1e-12)
+    expect_close([transform_of(stated, BUILT_IN) + before, S * transform_of(source, BUILT_IN)], typed)
     check_problem(coefficients, stated, start, typed=typed)
 
 
@@ -444,3 +444,7 @@ for _ in range(count):
     check_problem(*random_problem(generator, impulse_count=generator.randint(1, 3)))
 for _ in range(count):
     check_derivative(*random_problem(generator))
+for _ in range(count // 2):
+    coefficients, source, start = random_problem(generator)
+    switch = generator.choice(["u(t)", "u(-t)", "ramp(t)", "(2u(t + 1) - 3u(2t))"])
+    check_derivative(coefficients, f"{switch} ({source})", start)
