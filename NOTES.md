@@ -25,7 +25,7 @@
    answer is printed unless it has passed a check of that.
 10. The rules on impulses change the working of no problem that has none.
 11. A prime differentiates the whole of the bracket that it follows, and nothing outside it. So where
-    the bracket jumps after 0, its derivative has an impulse whose strength is the jump.
+    the bracket jumps, at 0 or later, its derivative has an impulse whose strength is the jump.
 12. The rules on primed brackets change the working of no problem that has none.
 
 ## Other rules
@@ -54,7 +54,8 @@ The rest are the program's own choices.
 
 - Every starting value has to be given, once, at t = 0. None is taken to be zero.
 - A stretch includes its start and not its end, so at t = 2, `u(t - 2)` is on and `u(2 - t)` is off. A
-  switch at or before 0 has already happened, and one whose effects cancel makes no new stretch.
+  switch before 0 has already happened, and so has one at 0 that isn't inside a primed bracket. One
+  whose effects cancel makes no new stretch.
 - Resonance is judged on each stretch, from the input that's on there. So it's reported again after
   an impulse.
 - A misplaced impulse is refused even if it would be dropped or come to zero, as in
@@ -65,6 +66,8 @@ The rest are the program's own choices.
 - The impulse from a bracket's jump is stated with the jump as its factor, so `(t u(t - 2))'` is
   `u(t - 2) + 2 delta(t - 2)`. A jump whose terms cancel gives no impulse.
 - That impulse is refused wherever a typed one is, as in `(u(t - 1))'^2` or `(0 (u(t - 1))')'`.
+- Inside a primed bracket, a switch at 0 is refused wherever a later one is: in a function's brackets,
+  an exponent or a divisor, as in `(sin(ramp(t)))'`.
 - A primed bracket with the unknown in it is refused even if that cancels, as in `(y - y + t)'`. So are
   `y(t)'`, and a prime after an exponent's brackets whatever the base or sign, as in `2^-(t)'`.
 - A primed bracket may stand wherever its derivative could, as in `sin((t^2)')` or `(2t)' y`. There

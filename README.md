@@ -44,9 +44,12 @@ kt - b, with k not zero.
 
 A prime straight after a bracket differentiates the whole bracket, on either side of the equation and
 before any product or power. So `t (t^2)'` is `2t^2`, and `(t^2)'^2` is `4t^2`. The working states the
-problem with the derivative worked out. Where the bracket jumps after 0, that has an impulse:
-`(t u(t - 2))'` is `u(t - 2) + 2 delta(t - 2)`. A switch at or before 0 has already happened, so
-`(u(t))'` is 0.
+problem with the derivative worked out. Where the bracket jumps, at 0 or later, that has an impulse:
+`(t u(t - 2))'` is `u(t - 2) + 2 delta(t - 2)`, and `(ramp(t))''` is `delta(t)`.
+
+A supply that starts at 0 needs its `u(t)` inside the bracket. `(10 cos(t) u(t))'` is
+`10 delta(t) - 10 sin(t)`, and the starting values hold just before the switch. `(10 cos(t))'` is a
+supply that was already on, so it's just `-10 sin(t)`.
 
 These are mistakes in typing too: a prime on a bracket with the unknown in it; one straight after a
 function's brackets or an exponent's, as in `sin(t)'` or `e^(-t)'`; and a primed bracket in a starting
@@ -97,8 +100,8 @@ the printing, which are only tested, as the next list says.
   and at each impulse whose strength isn't zero, and nowhere else. They keep the order of the input's
   switches, with or without impulses.
 - Differentiating a bracket loses nothing and makes nothing up. Each formula in it gives its
-  derivative, switched on at the same time, and each jump after 0 gives an impulse. The size of a jump
-  is only tested, and so is that nothing is counted twice.
+  derivative, switched on at the same time, and each jump, at 0 or later, gives an impulse. Working out
+  what switches on at 0 is only tested. So is the size of a jump, and that nothing is counted twice.
 - An exponent of the input is found to be resonant just when it's exactly a root of the system, and
   it's listed once for a stretch. Terms that cancel don't count. Picking out the input that's on in a
   stretch is only tested, and so is what the report says that the resonance does.

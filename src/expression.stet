@@ -50,7 +50,13 @@ fn parse_factor(edit input: Scanner, unknown: Str) -> Linear {
   if input.eat_token("-") { return parse_factor(edit input, unknown).neg() }
   if input.eat_token("+") { return parse_factor(edit input, unknown) }
 
-  base = parse_atom(edit input, unknown)
+  var base = parse_atom(edit input, unknown)
+
+  // A switch at 0 counts inside a primed bracket. Anywhere else, it has already happened.
+  if not base.known.onset.is_zero() and find_enclosing_prime(input.rest) is none {
+    base.known.forget_onset()
+  }
+
   if not input.eat_token("^") { return base }
 
   is_bracketed = input.skip_to_token() == '('

@@ -118,7 +118,9 @@ test "a power of a power that's too large to count is refused" {
   }
 
   half = "((((((t^256)^256)^256)^256)^256)^256)^200"
-  expect read("delta(t) {half} {half}") fails Mistake { message: "this exponent is too large", .. }
+  for text in ["delta(t) {half} {half}", "(u(-t) {half} {half})'"] {
+    expect read(text) fails Mistake { message: "this exponent is too large", .. }
+  }
 }
 
 type Exponent = Int where 1 <= it <= 40
@@ -231,7 +233,7 @@ test "a prime differentiates its whole bracket, before any product or power" {
   expect read(text) == read(meaning)
 }
 
-test "a bracket's derivative has an impulse just where it jumps after 0" {
+test "a bracket's derivative has an impulse just where it jumps" {
   (text, meaning) = each(
     ("(u(t - 1))'", "delta(t - 1)"),
     ("(u(2t - 2))'", "delta(t - 1)"),
@@ -241,7 +243,15 @@ test "a bracket's derivative has an impulse just where it jumps after 0" {
     ("(t u(t - 2))'", "u(t - 2) + 2delta(t - 2)"),
     ("(sin(t) u(1 - t))'", "cos(t) u(1 - t) - sin(1) delta(t - 1)"),
     ("(u(t) + cos(t) u(t + 1) + u(-t))''", "-cos(t)"),
-    ("(ramp(t))''", "0"),
+    ("(ramp(t))''", "delta(t)"),
+    ("(ramp(-t))''", "delta(t)"),
+    ("(u(t))'", "delta(t)"),
+    ("(u(-t))'", "-delta(t)"),
+    ("((2 + u(t)) (3 - u(-t)))'", "5delta(t)"),
+    ("(10 cos(t))'", "-10 sin(t)"),
+    ("(t u(t))'", "1"),
+    ("(u(t + 1e-30))'", "0"),
+    ("u(t) (cos(t))' u(t)", "-sin(t)"),
     ("(ramp(t - 1))'^2", "u(t - 1)"),
     ("(ramp(t - 1))''", "delta(t - 1)"),
     ("(t u(1 - t) + u(t - 1))''", "-delta(t - 1)"),
@@ -300,4 +310,16 @@ test "a primed bracket is read just as it would be if all of it came later" (ter
   for time in [Number.whole(0), one] {
     expect now.known.formula_from(time) == later.known.formula_from(time.add(one)).advanced(one)
   }
+}
+
+test "outside a primed bracket, a switch at 0 has already happened" {
+  (text, meaning) = each(
+    ("u(t) y + (t)'", "y + 1"),
+    ("(ramp(t))' y", "y"),
+    ("sin(ramp(t)) (t)'", "sin(t)"),
+    ("(e u(t))^t", "e^t"),
+    ("1/(1 + u(t))", "1/2"),
+    ("u(-t) y'", "0"),
+  )
+  expect read(text) == read(meaning)
 }

@@ -200,7 +200,8 @@ fn Linear.is_known(self) -> Bool { @derivatives.is_zero() }
 fn Linear.highest_power(self) -> Size {
   in_pieces = @known.pieces.flat_map(piece => piece.signal.terms.map(term => term.shape.power))
   in_impulses = @known.impulses.flat_map(each => each.factor.terms.map(term => term.shape.power))
-  (in_pieces + in_impulses).max() else 0
+  in_onset = @known.onset.terms.map(term => term.shape.power)
+  (in_pieces + in_impulses + in_onset).max() else 0
 }
 
 fn Linear.to_signal(self) -> Signal? {

@@ -17,7 +17,8 @@ import ./solve
 //
 // The input can use t, e^(...), sin, cos, sinh, cosh, the step u(t - a) and ramp(t - a).
 // An impulse is delta(t - a) or δ(t - a). With one at 0, the starting values hold just before it.
-// A prime straight after a bracket of the input differentiates it. A jump after 0 gives an impulse.
+// A prime straight after a bracket of the input differentiates it, and a jump gives an impulse.
+// A supply that starts at 0 needs its u(t) there, as in (10 cos(t) u(t))'.
 // Numbers are exact, and can use decimals, fractions, pi and sqrt(...).
 data Options { equation: cli.AnyText, starting_values: List<Text> }
 

@@ -259,7 +259,9 @@ test "the whole workings for primed brackets" with scenarios {
 test "a bracket that jumps gets the working of its derivative, as typed or as stated"
     with scenarios {
   (primed, typed) = each(
-    ("(5u(t - 1) + u(t))'", "5delta(t - 1)"),
+    ("(5u(t - 1) + u(t))'", "5delta(t - 1) + delta(t)"),
+    ("(ramp(t))''", "delta(t)"),
+    ("(u(-t))'", "-delta(t)"),
     ("(e^t u(1 - t))'", "e^t u(1 - t) - e delta(t - 1)"),
     ("((t + sin(t)) u(t - 2))'", "(1 + cos(t)) u(t - 2) + (2 + sin(2)) delta(t - 2)"),
     ("(sin(t) u(t - pi))''", "-sin(t) u(t - pi) - delta(t - pi)"),

@@ -238,7 +238,7 @@ test "a bracket with the unknown in it can't have a prime, whatever else is in i
 }
 
 test "a jump can't be differentiated twice" {
-  text = each("(u(t - 1))'", "(ramp(t - 1))''", "(t (u(1 - t))')", "(0 (u(t - 1))')")
+  text = each("(u(t - 1))'", "(ramp(t))''", "(ramp(t - 1))''", "(t (u(1 - t))')", "(0 (u(t - 1))')")
   expect pointed_out("y' = {text}' + 1", "y(0) = 0")
     == ("the derivative of a jump is an impulse, which can't have a prime", "' + 1")
 }

@@ -1,4 +1,5 @@
-// Signals that switch on partway, and impulses. Only times from 0 onward matter.
+// Signals that switch on partway, and impulses. Only times from 0 onward matter, and what switches
+// at 0.
 import ./balance
 import ./field { Field }
 import ./number { Number }
@@ -12,19 +13,30 @@ pub data Impulse { time: Number, factor: Signal }
 
 // A sum of pieces and impulses. Each list is in order of time, with no two at one time and none
 // before 0. No signal or factor is zero, though an impulse's strength may be.
-pub type Switched { pub readonly pieces: List<Piece>, pub readonly impulses: List<Impulse> }
+pub type Switched {
+  pub readonly pieces: List<Piece>,
+  pub readonly impulses: List<Impulse>,
+  pub readonly onset: Signal = signal.zero(),  // the formula from 0, less the one just before
+}
 
 // The times from `start` up to, but not including, `end`. The last stretch has no end.
 pub data Stretch { start: Number, end: Number? }
 
 pub fn zero() -> Switched { Switched { pieces: [], impulses: [] } }
 
-pub fn always(value: Signal) -> Switched { from(Number.whole(0), value) }
+pub fn always(value: Signal) -> Switched {
+  var single = zero()
+  single.collect(Number.whole(0), value)
+  single
+}
 
 // Returns a signal that's off until `start`.
 pub fn from(start: Number, value: Signal) -> Switched {
+  if start.sign() < 0 { return always(value) }
+
   var single = zero()
-  single.collect(if start.sign() < 0 { Number.whole(0) } else { start }, value)
+  single.collect(start, value)
+  if start.is_zero() { single.onset = value }
   single
 }
 
@@ -38,12 +50,16 @@ pub fn impulse(time: Number, factor: Signal) -> Switched {
 // Returns the factor's value at the impulse's time, as a constant signal.
 pub fn Impulse.strength(self) -> Signal { balance.without_balanced(@factor.at(@time)) }
 
-pub fn Switched.is_zero(self) -> Bool { @pieces.is_empty() and @impulses.is_empty() }
+pub fn Switched.is_zero(self) -> Bool { self == zero() }
+
+// Takes any switch at 0 to have already happened. That changes nothing from 0 onward.
+pub fn Switched.forget_onset(edit self) { @onset = signal.zero() }
 
 pub fn Switched.add(self, other: Switched) -> Switched {
   var total = copy self
   for piece in other.pieces { total.collect(piece.start, piece.signal) }
   for each in other.impulses { total.collect_impulse(each.time, each.factor) }
+  total.onset = @onset.add(other.onset)
   total
 }
 
@@ -51,6 +67,7 @@ pub fn Switched.neg(self) -> Switched {
   Switched {
     pieces: @pieces.map(piece => Piece { ..piece, signal: piece.signal.neg() }),
     impulses: @impulses.map(each => Impulse { ..each, factor: each.factor.neg() }),
+    onset: @onset.neg(),
   }
 }
 
@@ -75,10 +92,17 @@ pub fn Switched.mul(self, other: Switched) -> Switched {
     product.collect_impulse(each.time, each.factor.mul(@formula_from(each.time)))
   }
 
+  if not @onset.is_zero() or not other.onset.is_zero() {
+    before = @formula_before_zero().mul(other.formula_before_zero())
+    product.onset = product.formula_from(Number.whole(0)).sub(before)
+  }
+
   product
 }
 
-// A piece that switches on after 0 makes the sum jump by its value there, which gives an impulse.
+fn Switched.formula_before_zero(self) -> Signal { @formula_from(Number.whole(0)).sub(@onset) }
+
+// What switches on, at 0 or later, makes the sum jump by its value there, which gives an impulse.
 pub fn Switched.derivative(self) -> Switched {
   require @impulses.is_empty()
 
@@ -94,36 +118,51 @@ pub fn Switched.derivative(self) -> Switched {
     }
   }
 
-  // No jump after 0 is lost.
+  // What switches on at 0 is differentiated too, so a kink there is a jump in the derivative.
+  claim identical(result.onset, @onset.derivative())
+
+  // No jump is lost, at 0 or later.
+  claim @jump_at_zero().is_zero()
+    or result.impulses.count_of(Impulse { time: Number.whole(0), factor: @jump_at_zero() }) > 0
+
   claim every piece in @pieces {
     piece.start.is_zero()
       or piece.jump().is_zero()
       or result.impulses.count_of(Impulse { time: piece.start, factor: piece.jump() }) > 0
   }
 
-  // Nothing is struck at 0, or where the signal carries straight on.
+  // Nothing is struck where the signal carries straight on, as it does at 0 if it was already on.
   claim every made in result.impulses {
-    not made.time.is_zero() and not made.factor.is_zero() and any piece in @pieces {
-      identical(made.time, piece.start) and identical(made.factor, piece.jump())
-    }
+    not made.factor.is_zero()
+      and (identical(made, Impulse { time: Number.whole(0), factor: @jump_at_zero() })
+        or (not made.time.is_zero() and any piece in @pieces {
+          identical(made.time, piece.start) and identical(made.factor, piece.jump())
+        }))
   }
 
   slopes = @pieces.map(piece => Piece { ..piece, signal: piece.signal.derivative() })
-  jumps = @pieces
+  var impulses = @pieces
     .filter(piece => not piece.start.is_zero())
     .map(piece => Impulse { time: piece.start, factor: piece.jump() })
+    .filter(each => not each.factor.is_zero())
+
+  first = Impulse { time: Number.whole(0), factor: @jump_at_zero() }
+  if not first.factor.is_zero() { impulses.insert(0, first) }
 
   Switched {
     pieces: slopes.filter(piece => not piece.signal.is_zero()),
-    impulses: jumps.filter(each => not each.factor.is_zero()),
+    impulses,
+    onset: @onset.derivative(),
   }
 }
 
+fn Switched.jump_at_zero(self) -> Signal { balance.without_balanced(@onset.at(Number.whole(0))) }
+
 fn Piece.jump(self) -> Signal { balance.without_balanced(@signal.at(@start)) }
 
-// Returns none if there's an impulse, or anything switches after 0.
+// Returns none if there's an impulse, or anything switches.
 pub fn Switched.to_signal(self) -> Signal? {
-  if not @impulses.is_empty() { return none }
+  if not @impulses.is_empty() or not @onset.is_zero() { return none }
 
   match @pieces {
     [] => signal.zero()

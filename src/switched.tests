@@ -83,8 +83,8 @@ test "an impulse whose factor is zero at its time begins no stretch" {
   expect input.stretches().size == 1 and input.to_signal() is none
 }
 
-test "the derivative of steps is an impulse for each one after 0" (steps: [Step]) {
-  expect of_steps(steps).derivative() == of_blows(steps.filter(step => step.start > 0))
+test "the derivative of steps is an impulse for each one at 0 or later" (steps: [Step]) {
+  expect of_steps(steps).derivative() == of_blows(steps.filter(step => step.start >= 0))
 }
 
 test "a piece that starts from zero has no impulse in its derivative" {
@@ -108,12 +108,14 @@ fn area_from(f: Signal, start: Int) -> F64 {
 
 type Switches = List<(Small, SampleTerms)> where it.size <= 3
 
-test "a derivative and its impulses integrate to the whole change since 0" (switches: Switches) {
+test "a derivative and its impulses integrate to the change since just before 0" (
+  switches: Switches,
+) {
   var input = zero(), change = 0.0
   for (start, terms) in switches {
     input = input.add(from(Number.whole(start), signal_of(terms)))
     change += sample_value(terms, 3.0)
-    if start <= 0 { change -= sample_value(terms, 0.0) }
+    if start < 0 { change -= sample_value(terms, 0.0) }
   }
 
   slope = input.derivative()
