@@ -327,3 +327,15 @@ test "a jump at 0 can't be differentiated twice" with scenarios {
     }
   })
 }
+
+test "a space doesn't turn the unknown's derivative into a product" with scenarios {
+  with_tool(() => {
+    equation = "y'' + 2y (t)' + y = 0"
+    message =
+      "this prime could be meant for y. Write a derivative as in y'(t), or a product as in y*(2t)'"
+    expect laplace(equation, "y(0) = 1, y'(0) = 0") == CommandResult {
+      exit_code: 2,
+      stderr: "laplace: {message}\n  {equation}\n              ^\n",
+    }
+  })
+}
