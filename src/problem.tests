@@ -242,3 +242,22 @@ test "a jump can't be differentiated twice" {
   expect pointed_out("y' = {text}' + 1", "y(0) = 0")
     == ("the derivative of a jump is an impulse, which can't have a prime", "' + 1")
 }
+
+type Gap = List<Bool> where it.size <= 3
+
+test "a primed bracket only multiplies the unknown if it comes first, or after a star" (gap: Gap) {
+  spaces = gap.map(is_tab => if is_tab { "\t" } else { " " }).join("")
+  letter = each("y", "i", "E")
+  conditions = "{letter}(0) = 0, {letter}'(0) = 0, {letter}''(0) = 0"
+  for place in ["# + {letter}''' = 0", "{letter}''' = 1 - 2(pi #)/3"] {
+    for unknown in [letter, "{letter}'", "{letter}′′"] {
+      for bracket in ["(t)'", "( t )′", "(t - 1)'", "(2(t + 1))'", "(t^2)''", "(ramp(t))'"] {
+        (message, rest) = pointed_out(place.replace("#", unknown + spaces + bracket), conditions)
+        expect message.contains("prime ") and rest.starts_with("'")
+
+        product = parse(place.replace("#", "{unknown}{spaces}*{spaces}{bracket}"), [conditions])
+        expect parse(place.replace("#", bracket + spaces + unknown), [conditions]) == product
+      }
+    }
+  }
+}
