@@ -71,7 +71,8 @@ The rest are the program's own choices.
 - A primed bracket with the unknown in it is refused even if that cancels, as in `(y - y + t)'`. So are
   `y(t)'`, and a prime after an exponent's brackets whatever the base or sign, as in `2^-(t)'`.
 - A primed bracket may stand wherever its derivative could, as in `sin((t^2)')` or `(2t)' y`. There
-  can't be a space before its prime.
+  can't be a space before its prime. It can't come straight after the unknown, but `y(t) (2t)'` is a
+  product, since there the unknown already has its brackets.
 - Every stretch is separated into fading and lasting terms, by how they'd behave if it went on. Only
   the last stretch says what happens in the long run.
 - A factor that can't be split doesn't prevent an answer if the whole of it cancels.

@@ -54,6 +54,8 @@ supply that was already on, so it's just `-10 sin(t)`.
 These are mistakes in typing too: a prime on a bracket with the unknown in it; one straight after a
 function's brackets or an exponent's, as in `sin(t)'` or `e^(-t)'`; and a primed bracket in a starting
 value. So is the second derivative of a jump, as in `(u(t - 1))''`, which is an impulse with a prime.
+So is a primed bracket with only spaces between it and the unknown or its primes, as in `y (t)'`. For a
+product, write `y*(2t)'` or `(2t)' y`.
 
 An exponential that's lost its superscript or its brackets could be read as something else. So these
 three forms are refused as mistakes in typing, wherever they stand. A pasted − counts as a minus sign.

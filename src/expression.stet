@@ -8,6 +8,7 @@ import ./rational { Rational }
 
 const digits = ascii_set("0123456789")
 const letters = ascii_set_where(c => c is 'a'..='z' | 'A'..='Z')
+const spaces = ascii_set_where(c => c.is_space())
 const signs_and_spaces = ascii_set_where(c => c is '+' | '-' or c.is_space())
 
 // `unknown` is the letter that stands for the function to be found.
@@ -129,17 +130,23 @@ fn parse_bracketed(edit input: Scanner, unknown: Str) -> Linear {
 // Fails if what comes next, after any signs, is a bracket with a prime. In sin(t)' or e^(-t)', the
 // prime could be meant for the bracket or for the whole.
 fn refuse_primed_bracket(input: Scanner, owner: Str) {
-  var ahead = input
-  ahead.skip_while(signs_and_spaces)
-  if ahead.peek_byte() != '(' { return }
-
-  at = ahead.offset() + first_bracket(ahead.rest).size + 1
-  if input.text.get(at) == '\'' {
+  if find_next_bracket_prime(input, signs_and_spaces) is some(at) {
     fail Mistake {
       at,
       message: "a prime can't follow {owner} brackets. Write a derivative as in (sin(t))' or (e^(-t))'",
     }
   }
+}
+
+// If what comes next, after any of `skipped`, is a bracket with a prime, returns where the prime
+// is.
+fn find_next_bracket_prime(input: Scanner, skipped: AsciiSet) -> Size? {
+  var ahead = input
+  ahead.skip_while(skipped)
+  if ahead.peek_byte() != '(' { return none }
+
+  at = ahead.offset() + first_bracket(ahead.rest).size + 1
+  if input.text.get(at) == '\'' { at } else { none }
 }
 
 // Reads the bracket that follows delta. Whatever is wrong in it, the message names the impulse.
@@ -184,6 +191,13 @@ fn parse_derivative(edit input: Scanner, unknown: Str) -> Linear {
   }
 
   order = input.eat_while("'").size
+  if not input.rest.starts_with("(t)") and find_next_bracket_prime(input, spaces) is some(prime) {
+    fail Mistake {
+      at: prime,
+      message: "this prime could be meant for {unknown}. Write a derivative as in {unknown}'(t), or a product as in {unknown}*(2t)'",
+    }
+  }
+
   at = input.offset()
   if not input.eat("(t)") and input.peek_byte() == '(' {
     if first_bracket(input.rest).contains(Function.delta.written) {

@@ -267,7 +267,7 @@ test "a primed bracket is read as its derivative in brackets, whatever is beside
     ("(e^(2t))'", "(2e^(2t))"),
     ("(u(t - 1))'", "(delta(t - 1))"),
   )
-  for before in ["", "-", "2", "t", "t + ", "t*", "t/", "(t)", "t^2", "e^t", "e", "y ", "sin(t) "] {
+  for before in ["", "-", "2", "t", "t + ", "t*", "t/", "(t)", "t^2", "e^t", "e", "y*", "sin(t) "] {
     for after in ["", "t", " - t", "*t", "/2", "^2", " ^ -1", "(t)", "(t)'", "y'", " u(t - 2)"] {
       expect reading(before + primed + after) == reading(before + worked + after)
     }
