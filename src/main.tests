@@ -339,3 +339,20 @@ test "a space doesn't turn the unknown's derivative into a product" with scenari
     }
   })
 }
+
+test "with E as the unknown, 1E-3 is refused, and not solved as E minus 3" with scenarios {
+  with_tool(() => {
+    message = "this E is ambiguous. Write a number as in 1e-3, or a multiple of E as in 1E - 3"
+    expect laplace("1E-3 E' + E = 5", "E(0) = 0")
+      == CommandResult { exit_code: 2, stderr: "laplace: {message}\n  1E-3 E' + E = 5\n   ^\n" }
+  })
+}
+
+const unknown_e_working: [u8] = embed "../test/unknown_e.out"
+
+test "written with e or with spaces, it gets its whole working" with scenarios {
+  with_tool(() => {
+    expect laplace("1e-3 E' + 2E - 3 = 0", "E(0) = 0")
+      == CommandResult { stdout: unknown_e_working.utf8_lossy() }
+  })
+}
