@@ -92,6 +92,34 @@ test "so is one whose coefficient and rate run together into a number" (rate: u8
   }
 }
 
+fn Spot.complaint_with_unknown_e(self, text: Str) -> Text {
+  complaint(
+    @equation.replace("y", "E").replace("#", text),
+    @conditions.replace("y", "E").replace("#", text),
+  )
+}
+
+test "with E as the unknown, what could be a power of ten is refused wherever it stands" (
+  places: u8,
+  spot: Spot,
+) {
+  for before in ["1", "4.7", ".5", "10.", "2e-3", "t^2"] {
+    for sign in ["+", "-", "−"] {
+      for after in ["", " t", "t", ".5", "*pi"] {
+        expect spot.complaint_with_unknown_e("{before}E{sign}{places}{after}").contains("ambiguous")
+      }
+    }
+  }
+}
+
+test "what couldn't be a power of ten is read as it is with any other letter" {
+  text =
+    each("1# - 3", "1 #-3", "1# -3", "1#- 3", "2#-t", "2#-.5", "2#'+3", "2*#-3", "#-3", "1e-3#")
+  given = parse("E' + {text.replace("#", "E")} = 0", ["E(0) = 0"])
+  expect Problem { ..given, unknown: "y" }
+    == parse("y' + {text.replace("#", "y")} = 0", ["y(0) = 0"])
+}
+
 test "an exponent with a divisor needs its brackets, wherever it stands" {
   spot = each(Spot.all)
   for power in ["e^", "3e ^ ", "1/e^", "(e)^"] {
