@@ -17,7 +17,7 @@
 5. The fading and lasting parts add up to the answer. All of the first dies away, and none of the
    second does.
 6. Every line of the working is true as it's printed, so I can hand it to students.
-7. An input with one of README.md's three ambiguous forms in it never gets an answer, wherever in it
+7. An input with one of README.md's four ambiguous forms in it never gets an answer, wherever in it
    the form stands. Those rules change the working of no other input.
 8. The problem as the working first states it can be typed back in, and gets the same working.
 9. At each impulse, the derivative one below the equation's order jumps by exactly the strength

@@ -57,14 +57,16 @@ value. So is the second derivative of a jump, as in `(u(t - 1))''`, which is an 
 So is a primed bracket with only spaces between it and the unknown or its primes, as in `y (t)'`. For a
 product, write `y*(2t)'` or `(2t)' y`.
 
-An exponential that's lost its superscript or its brackets could be read as something else. So these
-three forms are refused as mistakes in typing, wherever they stand. A pasted − counts as a minus sign.
+An exponential that's lost its superscript or its brackets could be read as something else, and so could
+a power of ten. So these four forms are refused as mistakes in typing, wherever they stand. A pasted −
+counts as a minus sign.
 
-| Refused | As in | For the exponential, write | Otherwise, write |
+| Refused | As in | For the exponential or the power of ten, write | Otherwise, write |
 |-|-|-|-|
 | The constant e, with no `^`, followed with no space by `+`, `-`, a letter or `(` | `3e-t`, `et`, `e(-2t)` | `3e^(-t)` | `3e - t`, `e*t` |
 | A number written with e, followed with no space by `t` or `(` | `5e-2t`, `5e-2(t - 1)`, `sin(1e3t)` | `5e^(-2t)` | `5e-2 t`, `5e-2*t` |
 | An exponent of e that doesn't begin with `(`, followed by `/`, with or without spaces | `e^-t/2`, `e^-(t - 1) / 2` | `e^(-t/2)` | `e^(-t)/2` |
+| If the unknown is E, a number followed with no spaces by `E`, then `+` or `-`, then a digit | `1E-3`, `4.7E+3` | `1e-3` | `1E - 3` |
 
 A paste with a space in it, such as `3e -t`, is still read as it stands, and so are `5e-2πt`,
 `5e-1/2t` and `e^t-1`, which are 0.05 pi t, t/4 and `e^t` minus 1. So look at the working's first line,
@@ -134,5 +136,5 @@ the printing, which are only tested, as the next list says.
 - An impulse or a prime in the wrong place is refused.
 - A prime takes the whole of its bracket and nothing outside it. The derivative, with its impulses, is
   compared with numerical integration.
-- The three ambiguous forms are refused, in the equation and in the starting values, and what only
+- The four ambiguous forms are refused, in the equation and in the starting values, and what only
   looks like them is read as it stands. The stated problem reads back the same.

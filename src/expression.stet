@@ -83,7 +83,7 @@ fn parse_atom(edit input: Scanner, unknown: Str) -> Linear {
   next = input.skip_to_token()
   at = input.offset()
   if next == '(' { return parse_with_primes(edit input, unknown) }
-  if next is some('0'..='9' | '.') { return linear.of_number(parse_decimal(edit input)) }
+  if next is some('0'..='9' | '.') { return parse_number(edit input, unknown) }
 
   for function in Function.all {
     if not input.eat(function.written) { continue }
@@ -243,6 +243,19 @@ fn first_bracket(text: Str) -> Str {
   }
 
   text
+}
+
+// If the unknown is E, then 1E-3 may be 0.001 as well as E - 3.
+fn parse_number(edit input: Scanner, unknown: Str) -> Linear {
+  value = parse_decimal(edit input)
+  if unknown == "E" and input.rest.bytes is ['E', '+' | '-', '0'..='9', ..] {
+    fail Mistake {
+      at: input.offset(),
+      message: "this E is ambiguous. Write a number as in 1e-3, or a multiple of E as in 1E - 3",
+    }
+  }
+
+  linear.of_number(value)
 }
 
 // Reads a number such as 12, 0.25 or 4.7e-6, exactly.

@@ -47,7 +47,7 @@ test "damaged text is read or refused, with a place that's inside it" (position:
 }
 
 test "an unknown called E isn't read as a power of ten" {
-  expect parse("E' + 2E+3 = 0", ["E(0) = 0"]) == parse("E' + 2*E = -3", ["E(0) = 0"])
+  expect parse("E' + 2E + 3 = 0", ["E(0) = 0"]) == parse("E' + 2*E = -3", ["E(0) = 0"])
 }
 
 // Each place where an expression can stand is marked with a #. Times 0, any of them fits anywhere.
