@@ -356,3 +356,13 @@ test "written with e or with spaces, it gets its whole working" with scenarios {
       == CommandResult { stdout: unknown_e_working.utf8_lossy() }
   })
 }
+
+const five_phases = "sin(t) + sin(t + 2pi/5) + sin(t + 4pi/5) + sin(t + 6pi/5) + sin(t + 8pi/5)"
+
+test "switching on five balanced phases makes no stretch" with scenarios {
+  with_tool(() => {
+    result = laplace("y' + y = u(t - 1) ({five_phases})", "y(0) = 0")
+    expect result.exit_code == 0 and result.stdout.count("which is the input") == 1
+    expect result.stdout.contains("Answer\n  y(t) = 0\n")
+  })
+}
