@@ -1,5 +1,6 @@
 // An equation with its starting values, and how to read them.
 import scan { Scanner }
+import ./balance
 import ./expression
 import ./linear { Function, Linear, Mistake }
 import ./number { Number }
@@ -25,6 +26,13 @@ pub data Place { text: Text, at: Size }
 
 // Each of `conditions` holds one or more starting values, such as "y(0) = 1, y'(0) = 0".
 pub fn parse(equation: Str, conditions: [Text]) -> Problem {
+  // The input really changes at each switch, so none makes a stretch for nothing.
+  claim if succeeds {
+    every piece in result.input.pieces {
+      piece.start.is_zero() or not balance.without_balanced(piece.signal).is_zero()
+    }
+  }
+
   text = in_plain_characters(equation)
   refuse_primed_impulse(text)
   unknown = find_unknown(text)
