@@ -27,6 +27,7 @@
 11. A prime differentiates the whole of the bracket that it follows, and nothing outside it. So where
     the bracket jumps, at 0 or later, its derivative has an impulse whose strength is the jump.
 12. The rules on primed brackets change the working of no problem that has none.
+13. A switch whose effects cancel makes no stretch, however the terms are written.
 
 ## Other rules
 
@@ -54,8 +55,8 @@ The rest are the program's own choices.
 
 - Every starting value has to be given, once, at t = 0. None is taken to be zero.
 - A stretch includes its start and not its end, so at t = 2, `u(t - 2)` is on and `u(2 - t)` is off. A
-  switch before 0 has already happened, and so has one at 0 that isn't inside a primed bracket. One
-  whose effects cancel makes no new stretch.
+  switch before 0 has already happened, and so has one at 0 that isn't inside a primed bracket. A later
+  one whose effects cancel isn't stated.
 - Resonance is judged on each stretch, from the input that's on there. So it's reported again after
   an impulse.
 - A misplaced impulse is refused even if it would be dropped or come to zero, as in

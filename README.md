@@ -103,6 +103,8 @@ the printing, which are only tested, as the next list says.
 - The stretches run from 0 with no gap and no end. A new one begins at each of the input's switches
   and at each impulse whose strength isn't zero, and nowhere else. They keep the order of the input's
   switches, with or without impulses.
+- A switch whose terms cancel is left out of the input, and so makes no stretch. No other is left out
+  for that.
 - Differentiating a bracket loses nothing and makes nothing up. Each formula in it gives its
   derivative, switched on at the same time, and each jump, at 0 or later, gives an impulse. Working out
   what switches on at 0 is only tested. So is the size of a jump, and that nothing is counted twice.

@@ -45,7 +45,7 @@ pub fn parse(equation: Str, conditions: [Text]) -> Problem {
   Problem {
     unknown,
     characteristic: upright.derivatives,
-    input: upright.known.neg(),
+    input: upright.known.neg().without_idle_switches(),
     starting_values: parse_starting_values(conditions, unknown, upright.derivatives.degree()),
   }
 }

@@ -55,6 +55,21 @@ pub fn Switched.is_zero(self) -> Bool { self == zero() }
 // Takes any switch at 0 to have already happened. That changes nothing from 0 onward.
 pub fn Switched.forget_onset(edit self) { @onset = signal.zero() }
 
+// Returns the same function, without any switch after 0 whose terms cancel.
+pub fn Switched.without_idle_switches(self) -> Switched {
+  // Nothing that changes the signal is lost.
+  claim identical(result.impulses, @impulses)
+  claim every piece in @pieces {
+    result.pieces.count_of(piece) > 0 or balance.without_balanced(piece.signal).is_zero()
+  }
+
+  pieces = @pieces.filter(piece => {
+    piece.start.is_zero() or not balance.without_balanced(piece.signal).is_zero()
+  })
+
+  Switched { ..self, pieces }
+}
+
 pub fn Switched.add(self, other: Switched) -> Switched {
   var total = copy self
   for piece in other.pieces { total.collect(piece.start, piece.signal) }
