@@ -366,3 +366,17 @@ test "switching on five balanced phases makes no stretch" with scenarios {
     expect result.stdout.contains("Answer\n  y(t) = 0\n")
   })
 }
+
+test "terms that cancel don't prevent an answer, but a near miss does" with scenarios {
+  with_tool(() => {
+    rest = "y'(0) = 0, y''(0) = 0"
+    balanced = laplace("y''' + y' + y = {five_phases}", "y(0) = 0, {rest}")
+    expect balanced.exit_code == 0 and balanced.stdout.contains("Answer\n  y(t) = 0\n")
+
+    steady = laplace("y''' + y' + y = cos(pi/5)", "y(0) = (1 + sqrt(5))/4, {rest}")
+    expect steady.exit_code == 0 and steady.stdout.contains("Answer\n  y(t) = (1 + sqrt(5))/4\n")
+
+    near = laplace("y''' + y' + y = cos(pi/5)", "y(0) = 0.809, {rest}")
+    expect near.exit_code == 1 and near.stdout.contains("No answer")
+  })
+}
