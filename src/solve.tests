@@ -1,4 +1,5 @@
-import ./samples { SamplePieces, SampleProblem, struck }
+import ./notation
+import ./samples { HiddenZero, SamplePieces, SampleProblem, SampleTerm, is_close, struck, value_of }
 
 const at_rest = "y(0) = 0, y'(0) = 0"
 
@@ -85,4 +86,33 @@ test "an impulse can bring in a denominator that can't be split, or cancel one" 
 test "every such system is solved with impulses too" (sample: SampleProblem, blows: SamplePieces) {
   set_time_limit(120s)
   expect solve(sample.with_impulses(blows)).outcome is :solved(_)
+}
+
+// The answer is chosen first, and the input is what the left side makes of it. Its slope is
+// multiplied by a number that may not look like 1.
+test "a factor cancels however the terms are written, and not for a near miss" (
+  zero: HiddenZero,
+  term: SampleTerm,
+) {
+  set_time_limit(120s)
+  start = each("0", "1", "pi/5")
+  f = notation.of_signal(samples.signal_of([term]))
+  y = "(1 + t + ramp(t - {start})^2 ({f}))"
+  equation = "y''' + y' + y = {y}''' + # {y}' + {y}"
+  conditions = "y(0) = 1, y'(0) = 1, y''(0) = 0"
+
+  given = problem.parse(equation.replace("#", "(1 + {zero.written})"), [conditions])
+  :solved(answer) = solve(given).outcome else panic("the factor cancels")
+  expected = problem.parse("y' = {y}", ["y(0) = 0"]).input
+  expect given.input.stretches() == expected.stretches()
+  for at, stretch in expected.stretches() {
+    t = samples.float(stretch.start) + 0.3
+    expect is_close(
+      value_of(expected.formula_from(stretch.start), t),
+      value_of(answer.formulas[at], t),
+    )
+  }
+
+  miss = problem.parse(equation.replace("#", "(1 + 1e-30 + {zero.written})"), [conditions])
+  expect solve(miss).outcome == :unsplit(miss.characteristic)
 }

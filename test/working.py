@@ -421,6 +421,14 @@ check_problem(["pi^2", 1, 1], "u(t - 1/2)", [0, 0], unsplit="s^2 + s + pi^2")
 check_problem([1, 1, 0, 1], "t + 1", [0, 1, 0])
 check_problem([1, 1, 0, 1], "t + 1 + u(t - 1)", [0, 1, 0], unsplit="s^3 + s + 1")
 
+# It cancels only because unlike terms do: in the input, a starting value or an impulse's strength.
+PHASES = " + ".join(f"sin(t + {k}*2pi/5)" for k in range(5))
+check_problem([1, 1, 0, 1], f"({PHASES}) (1 + t u(t - 1))", [0, 0, 0])
+check_problem([1, 1, 0, 1], "4cos(pi/5) - sqrt(5)", [1, 0, 0])
+check_problem([1, 1, 0, 1], "(4cos(pi/5) - sqrt(5)) delta(t)", [0, 0, -1])
+check_problem([1, 2, 1, 1, 1], "u(t - 1) (t^2 - 1) + 2(4cos(pi/5) - sqrt(5)) delta(t - 1)", [0, 0, 0, 0])
+check_problem([1, 1, 0, 1], f"{PHASES} + u(t - 1)", [0, 0, 0], unsplit="s^3 + s + 1")
+
 # Impulses at 0, at a switch and between switches, and ones that add up or come to nothing.
 check_problem([8, 0, 2], "6 delta(t - pi/2) - delta(t)", [1, 0])
 check_problem([1, 2], "-2 delta(t)", [1])
