@@ -27,7 +27,8 @@
 11. A prime differentiates the whole of the bracket that it follows, and nothing outside it. So where
     the bracket jumps, at 0 or later, its derivative has an impulse whose strength is the jump.
 12. The rules on primed brackets change the working of no problem that has none.
-13. A switch whose effects cancel makes no stretch, however the terms are written.
+13. A switch whose effects cancel makes no stretch, and a factor that wholly cancels never prevents an
+    answer, however the terms are written.
 
 ## Other rules
 
@@ -76,7 +77,9 @@ The rest are the program's own choices.
   product, since there the unknown already has its brackets.
 - Every stretch is separated into fading and lasting terms, by how they'd behave if it went on. Only
   the last stretch says what happens in the long run.
-- A factor that can't be split doesn't prevent an answer if the whole of it cancels.
+- A factor that can't be split has to cancel as a whole, and at each switch. If it takes unlike terms to
+  cancel it, step 3 gives Y(s) with that already done, and the check may show equal values written
+  differently.
 - Coefficients and starting values may have pi and square roots in them, but not e or sin(1).
 - Products and quotients go from left to right, so `1/2t` is half of t. `2e-3` is 0.002. Brackets
   and signs may be nested about 200 deep.

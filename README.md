@@ -76,7 +76,8 @@ With fractions for coefficients, it splits every product of linear and quadratic
 fractions for coefficients, and so every equation of order 1 or 2. It also splits some others, such
 as `s^4 + 1` and `s^2 + pi^2`. A root has to be made of fractions, pi and square roots of whole
 numbers, so `s^3 - 2` and `s^2 + s + pi^2` aren't split. A refusal doesn't show that there are no such
-roots: it misses those of `s^3 + pi s^2 + s + pi`.
+roots: it misses those of `s^3 + pi s^2 + s + pi`. A factor that it can't split does no harm if the whole
+of it cancels, even if that takes unlike terms, such as `cos(pi/5)` and `(1 + sqrt(5))/4`.
 
 A lecture's problem takes well under a second. There's no limit on size, but 20 harmonics of
 `sin(pi t)` take about 6 seconds, 200 switches or impulses take about 15 and print 12 MB, and a power
@@ -93,7 +94,7 @@ misreading. The working that's printed before "No answer" isn't checked.
 **Proved,** unless the command panics or never finishes. These rules all rest on the arithmetic and
 the printing, which are only tested, as the next list says.
 - No answer is printed without passing the check.
-- An answer passes the check just when all of these hold:
+- An answer passes the check just when all of these hold, with terms that cancel counted as zero:
   - It has one formula for each stretch, and the stretches are in order of time.
   - Each formula satisfies the equation on its stretch.
   - The answer and its derivatives below the equation's order carry straight on, from the starting

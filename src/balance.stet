@@ -31,6 +31,15 @@ pub fn without_balanced(f: Signal) -> Signal {
   f.filter(term => not balanced.any(shape => shape == unphased(term.shape)))
 }
 
+// Returns true if these are the same function, however their terms are written.
+pub fn are_equal(f: Signal, g: Signal) -> Bool { f == g or without_balanced(f.sub(g)).is_zero() }
+
+// A quick test. If it's false, then no multiples of these different shapes can cancel.
+pub fn could_cancel(shapes: [Shape]) -> Bool {
+  not balancing_primes(signal.sum(shapes.map(shape => signal.term(Number.whole(1), shape))))
+    .is_empty()
+}
+
 // Returns the unphased shape of each group that comes to zero.
 fn balanced_shapes(f: Signal) -> List<Shape> {
   claim every shape in result { is_balanced(group_of(f, shape)) }
@@ -57,13 +66,20 @@ fn unphased(shape: Shape) -> Shape {
 // halves and thirds of a turn.
 fn is_balanced(group: Signal) -> Bool {
   var product = copy group
-  for prime in 5..=4 * group.terms.size + 1 {
-    if not rational.is_prime(prime) or not can_balance(group, prime) { continue }
-
+  for prime in balancing_primes(group) {
     product = with_root_as_waves(product, prime).mul(of_turn(:sin, 1, prime))
   }
 
   product.is_zero()
+}
+
+fn balancing_primes(group: Signal) -> List<Int> {
+  var primes = List<Int>()
+  for prime in 5..=4 * group.terms.size + 1 {
+    if rational.is_prime(prime) and can_balance(group, prime) { primes.push(prime) }
+  }
+
+  primes
 }
 
 // Phases that are pths of a turn apart can only cancel if there are (p + 1)/2 of them. One may have

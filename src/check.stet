@@ -1,5 +1,5 @@
 // Checks an answer by differentiating it. This makes no use of transforms, roots or fractions.
-import ./balance
+import ./balance { are_equal }
 import ./number { Number }
 import ./problem { Problem }
 import ./signal { Signal }
@@ -40,7 +40,10 @@ pub fn is_answer(problem: Problem, formulas: [Signal]) -> Bool {
 
   // Each formula satisfies the equation on its stretch.
   spec satisfies = is_complete and every at, stretch in stretches {
-    left_side(problem, derivatives(formulas[at], order)) == input_from(problem, stretch.start)
+    are_equal(
+      left_side(problem, derivatives(formulas[at], order)),
+      input_from(problem, stretch.start),
+    )
   }
 
   // Every impulse that has some strength begins a stretch, so none is inside one.
@@ -53,9 +56,9 @@ pub fn is_answer(problem: Problem, formulas: [Signal]) -> Bool {
     after = derivatives(formulas[0], order)[k].at(Number.whole(0))
     strength = strength_at(problem, Number.whole(0))
     if k == order - 1 and not strength.is_zero() {
-      after.sub(signal.constant(value)).scale(leading) == strength
+      are_equal(after.sub(signal.constant(value)).scale(leading), strength)
     } else {
-      after == signal.constant(value)
+      are_equal(after, signal.constant(value))
     }
   }
 
@@ -67,9 +70,9 @@ pub fn is_answer(problem: Problem, formulas: [Signal]) -> Bool {
       after = derivatives(formulas[at], order)[k].at(stretches[at].start)
       strength = strength_at(problem, stretches[at].start)
       if k == order - 1 and not strength.is_zero() {
-        after.sub(before).scale(leading) == strength
+        are_equal(after.sub(before).scale(leading), strength)
       } else {
-        after == before
+        are_equal(after, before)
       }
     }
   }
@@ -87,8 +90,10 @@ pub fn is_answer(problem: Problem, formulas: [Signal]) -> Bool {
       start = stretches[at].start
       if not problem.input.impulses.any(impulse => impulse.time == start) {
         every k in 0..order {
-          derivatives(formulas[at], order)[k].at(start)
-            == derivatives(formulas[at - 1], order)[k].at(start)
+          are_equal(
+            derivatives(formulas[at], order)[k].at(start),
+            derivatives(formulas[at - 1], order)[k].at(start),
+          )
         }
       }
     }
@@ -116,18 +121,24 @@ fn Substitution.holds(self) -> Bool {
   claim if @values.size == @before.size {
     result
       == ((if @stretch.end is some(end) { @stretch.start.compare(end) < 0 })
-        and @left_side == @input
-        and (if @jump is some(jump) { jump.leading_strength == jump.input_strength })
+        and are_equal(@left_side, @input)
+        and (if @jump is some(jump) { are_equal(jump.leading_strength, jump.input_strength) })
         and every k in 0..@values.size {
-          if k < @values.size - 1 or @jump is none { @values[k] == @before[k] }
+          if k < @values.size - 1 or @jump is none { are_equal(@values[k], @before[k]) }
         })
   }
 
   if @stretch.end is some(end) and @stretch.start.compare(end) >= 0 { return false }
-  if @jump is some(jump) and jump.leading_strength != jump.input_strength { return false }
+  if @jump is some(jump) and not are_equal(jump.leading_strength, jump.input_strength) {
+    return false
+  }
 
   carried = if @jump is none { @values.size } else { @values.size - 1 }
-  @left_side == @input and @values[..carried] == @before[..carried]
+  for k in 0..carried {
+    if not are_equal(@values[k], @before[k]) { return false }
+  }
+
+  are_equal(@left_side, @input)
 }
 
 pub fn substitute(problem: Problem, formulas: [Signal]) -> List<Substitution> {

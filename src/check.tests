@@ -1,5 +1,5 @@
 import ./field { Field }
-import ./samples { SamplePieces, SampleProblem, SampleTerm }
+import ./samples { HiddenZero, SamplePieces, SampleProblem, SampleTerm }
 import ./solve
 import ./switched
 
@@ -104,4 +104,14 @@ fn expect_jolts_to_fail(given: Problem) {
       expect not is_answer(given, changed)
     }
   }
+}
+
+test "terms that cancel don't count in the check, and a near miss does" {
+  given = problem.parse("y'' + y = u(t - 1) + delta(t - 1)", ["y(0) = 1, y'(0) = 0"])
+  right = solution(given)
+  shape = each("1", "t", "cos(t)", "sin(t)", "cos(t - 1)", "sin(t - 1)")
+  (size, is_zero) = each(("0", true), ("1e-30", false))
+  error = samples.formula("({each(HiddenZero.all).written} + {size}) * {shape}")
+  expect is_answer(given, [right[0].add(error), right[1].add(error)]) == is_zero
+  expect is_answer(given, [right[0], right[1].add(error)]) == is_zero
 }

@@ -13,13 +13,21 @@ pub fn of(numerator: InS, factors: [Factor] = []) -> Ratio {
 pub fn Ratio.add(self, other: Ratio) -> Ratio {
   require @is_split() and other.is_split()
 
-  mine = @denominator.factors
-  theirs = other.denominator.factors
-  factors = merge(mine, theirs, (a, b) => max(a, b))
+  factors = least_multiple(@denominator.factors, other.denominator.factors)
   common = roots.product(factors)
-  left = @numerator.mul(common.without(roots.product(mine)))
-  right = other.numerator.mul(common.without(roots.product(theirs)))
-  of(left.add(right), factors)
+  of(@numerator_over(common).add(other.numerator_over(common)), factors)
+}
+
+// Returns the factors of the least common multiple of two products.
+pub fn least_multiple(left: [Factor], right: [Factor]) -> List<Factor> {
+  merge(left, right, (a, b) => max(a, b))
+}
+
+// Returns the numerator that this ratio has over a multiple of its denominator.
+pub fn Ratio.numerator_over(self, multiple: InS) -> InS {
+  require @is_split()
+
+  @numerator.mul(multiple.without(roots.product(@denominator.factors)))
 }
 
 // Divides by the product of these factors, and cancels those that divide the numerator.

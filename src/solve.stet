@@ -1,4 +1,5 @@
 // Solves a problem, and keeps each step for the report.
+import ./balance
 import ./check
 import ./field { Field }
 import ./fractions { Fraction }
@@ -6,7 +7,7 @@ import ./number { Number }
 import ./polynomial
 import ./problem { Problem }
 import ./ratio { Ratio }
-import ./roots { Factorization, InS }
+import ./roots { Factor, Factorization, InS }
 import ./signal { Shape, Signal }
 import ./switched { Impulse }
 import ./transform { Drive }
@@ -54,7 +55,8 @@ pub fn solve(problem: Problem) -> Working {
   system = roots.factorize(problem.characteristic)
   drives = problem.input.pieces.flat_map(piece => transform.drives_of(piece))
   reciprocal = problem.characteristic.leading().inverse()
-  parts = right_side(starting_terms, drives, problem.input.impulses)
+  undivided = right_side(starting_terms, drives, problem.input.impulses)
+  parts = cancel_remainders(undivided, system.unsplit)
     .map(part => Part { ..part, ratio: part.ratio.scale(reciprocal).divide(system) })
 
   outcome = match parts.first_where(part => not part.ratio.is_split()) {
@@ -104,6 +106,48 @@ fn collect(edit parts: List<Part>, take added: Part) {
   })
 
   parts.insert(at, added)
+}
+
+// Weights can cancel, as cos(pi/5) does against (1 + sqrt(5))/4. So a factor may divide the sum of
+// the parts that have one delay, though it leaves a remainder in each. Those remainders add up to
+// zero, and this takes them out, so that the factor divides each part.
+fn cancel_remainders(take parts: List<Part>, factor: InS) -> List<Part> {
+  if factor.degree() == 0 { return parts }
+
+  var cleared = List<Part>()
+  for together in parts.chunks_by(part => part.delay) {
+    cleared.append(without_remainders(together, factor) else copy together)
+  }
+
+  cleared
+}
+
+// Returns none unless there are remainders, and they cancel.
+fn without_remainders(parts: [Part], factor: InS) -> List<Part>? {
+  if not balance.could_cancel(parts.map(part => part.weight)) { return none }
+  if parts.all(part => part.ratio.numerator.rem(factor).is_zero()) { return none }
+
+  var below = List<Factor>()
+  for part in parts {
+    below = ratio.least_multiple(below, part.ratio.denominator.factors)
+  }
+
+  common = roots.product(below)
+
+  var cleared = List<Part>(), remainders = List.filled(factor.degree(), signal.zero())
+  for part in parts {
+    numerator = part.ratio.numerator_over(common)
+    remainder = numerator.rem(factor)
+    for power, coefficient in remainder.coefficients {
+      remainders[power] = remainders[power].add(signal.term(coefficient, part.weight))
+    }
+
+    if numerator != remainder {
+      cleared.push(Part { ..part, ratio: ratio.of(numerator.sub(remainder), below) })
+    }
+  }
+
+  if remainders.all(total => balance.without_balanced(total).is_zero()) { cleared } else { none }
 }
 
 pub fn Part.is_plain(self) -> Bool { @delay.is_zero() and @weight == Shape {} }

@@ -50,6 +50,11 @@ test "a denominator that can't be split is refused promptly, however awkward the
   expect solve(stuck).outcome == :unsplit(stuck.characteristic)
 }
 
+test "waves that cancel prevent no answer, even at a root that wasn't found" {
+  input = "({each(HiddenZero.all).written}) sin(t)"
+  expect gives("y''' + pi y'' + y' + pi y = {input}", "{at_rest}, y''(0) = 0", ["0"])
+}
+
 test "impulses, at 0 and later" {
   spring = problem.parse("2y'' + 8y = 0", ["y(0) = 1, y'(0) = 0"])
   expect is_solved_by(struck(spring, "pi", "6"), ["cos(2t)", "cos(2t) + 3/2 sin(2t)"])
