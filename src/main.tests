@@ -380,3 +380,14 @@ test "terms that cancel don't prevent an answer, but a near miss does" with scen
     expect near.exit_code == 1 and near.stdout.contains("No answer")
   })
 }
+
+const large_roots_working: [u8] = embed "../test/large_roots.out"
+
+test "a product of large square roots gets the same working when it's typed back in"
+    with scenarios {
+  input = each("sqrt(8068150099) sqrt(4022)", "4028033 sqrt(2)")
+  with_tool(() => {
+    expect laplace("y' + y = {input}", "y(0) = 0")
+      == CommandResult { stdout: large_roots_working.utf8_lossy() }
+  })
+}
