@@ -1,9 +1,10 @@
 import ./problem
+import ./report
 import ./samples { Angle, SamplePieces, SampleProblem }
 import ./signal
+import ./solve
 import ./switched
 
-// The working is made from the problem alone, so the same problem gets the same working.
 test "the problem as it's stated can be typed back in" (sample: SampleProblem, divisor: Angle) {
   expect_to_read_back(sample.exact(), divisor)
 }
@@ -27,4 +28,38 @@ fn expect_to_read_back(whole: Problem, divisor: Angle) {
   ["Problem", equation, conditions] =
     out.text.lines() else panic("expected a heading and two lines")
   expect problem.parse(equation, [conditions]) == given
+}
+
+// These primes are too large to be found by trial, so a root can hide the square of one.
+table LargePrime | value: Int {
+  first          | 2003
+  second         | 2011
+  third          | 1_000_003
+}
+
+type SmallFactor = Int where 1 <= it <= 12
+
+data Radicand { small: SmallFactor, squared: LargePrime, single: LargePrime }
+
+fn root_of(radicand: Radicand) -> Text {
+  "sqrt({radicand.small}*{radicand.squared.value}^2*{radicand.single.value})"
+}
+
+fn working_for(equation: Str, conditions: Str) -> Text {
+  given = problem.parse(equation, [conditions])
+  report.write(given, solve.solve(given))
+}
+
+// Equal numbers can be written differently, so this compares the workings themselves.
+test "however its square roots are combined, it gets the same working" (roots: [Radicand; 3]) {
+  (a, b, c) = (root_of(roots[0]), root_of(roots[1]), root_of(roots[2]))
+  x = each("{a} {b}", "{a}/{b}", "({a} + {b}) {c}", "{a}/({b} + {c})", "{a} + pi {b} {c}")
+  (equation, start) = each(
+    ("y' + y = ({x}) t + {c}", "0"),
+    ("({x}) y' + y = 0", x),
+    ("y' = sin(({x}) t) + (e^({a} t) {b} u(t - ({x})))'", "0"),
+  )
+  first = working_for(equation, "y(0) = {start}")
+  stated = first.lines()
+  expect working_for(stated[1], stated[2]) == first
 }
