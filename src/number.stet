@@ -9,6 +9,7 @@ import ./common_factor
 import ./field { Field }
 import ./polynomial { Polynomial }
 import ./rational { Rational }
+import ./square_root
 
 pub type InPi = Polynomial<Rational>
 
@@ -208,10 +209,11 @@ fn Surd.mul(self, other: Surd) -> Surd {
   if other.is_plain() { return Surd { multiplier: product, radicand: @radicand } }
 
   common = rational.gcd(@radicand, other.radicand)
-  Surd {
-    multiplier: product.scale(Rational.of_integer(common)),
-    radicand: rational.exact_quotient(@radicand.mul(other.radicand), common.mul(common)),
-  }
+  unshared = rational.exact_quotient(@radicand.mul(other.radicand), common.mul(common))
+
+  // A square that was hidden may show now. It has to come out, as it would if this root were typed.
+  (outside, radicand) = square_root.take_out_squares(unshared)
+  Surd { multiplier: product.scale(Rational.of_integer(common.mul(outside))), radicand }
 }
 
 // Adds a surd to a sum, and merges it with a like one.

@@ -6,7 +6,7 @@ import ./polynomial
 import ./rational { Rational }
 
 // Larger square factors may stay under the root sign, which is untidy but just as exact.
-const largest_trial_factor = 2_000
+const small_primes = product_of_primes(2_000)
 
 // Returns the root that isn't negative. Returns none for a negative number, and for a root such as
 // sqrt(pi) or sqrt(1 + sqrt(2)) that has no form as a Number.
@@ -45,21 +45,21 @@ fn denested(x: Number) -> Number? {
   larger.add(smaller.times(b.sign()))
 }
 
-// Returns (outside, inside) such that n = outside^2 * inside.
-fn take_out_squares(n: Integer) -> (Integer, Integer) {
+// Returns (outside, inside) such that n = outside^2 * inside. Nothing more comes out of `inside` a
+// second time, so a root that's printed reads back as it was.
+pub fn take_out_squares(n: Integer) -> (Integer, Integer) {
+  require n.sign() > 0
+
   var outside = Integer.from_int(1), inside = Integer.from_int(1), rest = copy n
-  for factor in 2..=largest_trial_factor {
-    if rest.compare(Integer.from_int(factor * factor)) < 0 { break }
 
-    while divided(rest, factor * factor) is some(quotient) {
-      rest = quotient
-      outside = outside.mul_int(factor)
-    }
-
-    if divided(rest, factor) is some(quotient) {
-      rest = quotient
-      inside = inside.mul_int(factor)
-    }
+  // Each round moves one of every small prime that's left to `inside`, where it may make a pair.
+  var moved = rational.gcd(small_primes, rest)
+  while moved.to_int() != 1 {
+    paired = rational.gcd(inside, moved)
+    outside = outside.mul(paired)
+    inside = rational.exact_quotient(inside.mul(moved), paired.mul(paired))
+    rest = rational.exact_quotient(rest, moved)
+    moved = rational.gcd(rest, moved)
   }
 
   if number.whole_sqrt(rest) is some(root) { return (outside.mul(root), inside) }
@@ -67,7 +67,11 @@ fn take_out_squares(n: Integer) -> (Integer, Integer) {
   (outside, inside.mul(rest))
 }
 
-fn divided(n: Integer, divisor: Int) -> Integer? {
-  division = try n.div_rem_floor(Integer.from_int(divisor))
-  if division.remainder.is_zero() { division.quotient } else { none }
+fn product_of_primes(limit: Int) -> Integer {
+  var product = Integer.from_int(1)
+  for n in 2..=limit {
+    if rational.is_prime(n) { product = product.mul_int(n) }
+  }
+
+  product
 }

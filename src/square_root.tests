@@ -15,6 +15,16 @@ test "a square in pi has a root" {
   expect of(x.mul(x).times(2)) == x.mul(root(2))
 }
 
+test "taking out squares keeps the value, and leaves none that's small" (a: u16, b: u16) {
+  n = Integer.from_int(Int(a) + 1).pow(2).mul_int(Int(b) + 1)
+  (outside, inside) = take_out_squares(n)
+  expect outside.mul(outside).mul(inside) == n
+  expect take_out_squares(inside) == (Integer.from_int(1), inside)
+
+  left = inside.to_int() else panic("it's at most n")
+  for factor in 2..=2_000 { expect left % (factor * factor) != 0 }
+}
+
 expect take_out_squares(Integer.from_int(720)) == (Integer.from_int(12), Integer.from_int(5))
 expect of(Number.whole(-4)) is none
 expect of(Number.pi()) is none
