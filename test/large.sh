@@ -67,3 +67,18 @@ for k in $(seq 60); do input="$input + 2(-1)^$k u(t - $k)"; done
 test "$(grep -c "y' jumps by 2 at" out) $(grep -c "y' jumps by -2 at" out)" = "30 30"
 "$PROGRAM" "y' = (t e^t)$(printf "'%.0s" $(seq 1000))" "$(at_rest 1)" > out
 grep -qF "y' = 1000e^t + t e^t" out
+
+# Sixty supplies that are all switched on at 0, and so make one impulse.
+input=0
+for k in $(seq 60); do input="$input + cos(${k}t) u(t)"; done
+"$PROGRAM" "y'' + y' + y = ($input)'" "$(at_rest 2)" > out
+grep -qF "y' jumps by 60 at t = 0" out
+
+# Thirty-five balanced phases, from the start and at sixty switches, which all come to nothing.
+phases=0
+for k in $(seq 35); do phases="$phases + sin(t + $k*2pi/35)"; done
+input=1
+for k in $(seq 60); do input="$input + u(t - $k)"; done
+"$PROGRAM" "y''' + y' + y = ($input) ($phases)" "$(at_rest 3)" > out
+test "$(grep -c 'which is the input' out)" = 1
+grep -qxF '  y(t) = 0' out
