@@ -2,9 +2,12 @@
 
 ## Open questions about the spec
 
-- **Is it right to refuse the second derivative of a jump, as in `(u(t - 1))''`?** A primed bracket
-  may hold steps, but this is an impulse with a prime, and its answer would break rules 2 and 9. So
-  it's a mistake in typing, as `delta'(t - 1)` is.
+- **Should `(e^(-ramp(t)))'` be refused?** Inside a primed bracket, a switch at 0 is treated as a later
+  one is, and a later one can't be in a function's brackets, an exponent or a divisor. So this is a
+  mistake in typing, though it doesn't jump.
+- **Is "a factor that wholly cancels" the one that a refusal would name?** It's taken to be. The system
+  (s^3 + s + 1)(s^4 + 1) is one factor that can't be split. If only s^3 + s + 1 cancels, there's no
+  answer, though s^4 + 1 alone could be split.
 
 ## Rules that must always hold
 
@@ -47,10 +50,13 @@ The owner has settled these.
 - The check gives each jump, and the impulse that it puts in the leading term, from the answer's
   formulas and, at 0, the starting value.
 - `5e-2πt`, `5e-1/2t` and `e^t-1` aren't refused. They're 0.05 pi t, t/4 and `e^t` minus 1.
+- `2^1/2` is 1, and `3e -t` is read as it stands.
+- The second derivative of a jump, as in `(u(t - 1))''`, is refused.
 - `y'' + 0.1y' + 4pi^2 y` and `y''' + pi y'' + y' + pi y` may stay unsplit, since I'm told so and
   README.md gives the limit.
 - There's no limit on size, so a slip such as `1e99999999999` runs until it's stopped. The search for
   cancelling waves needn't be rewritten, though it's slow for phases with many primes in them.
+- A very hard problem may be slow, even to refuse.
 
 The rest are the program's own choices.
 
@@ -68,8 +74,6 @@ The rest are the program's own choices.
 - The impulse from a bracket's jump is stated with the jump as its factor, so `(t u(t - 2))'` is
   `u(t - 2) + 2 delta(t - 2)`. A jump whose terms cancel gives no impulse.
 - That impulse is refused wherever a typed one is, as in `(u(t - 1))'^2` or `(0 (u(t - 1))')'`.
-- Inside a primed bracket, a switch at 0 is refused wherever a later one is: in a function's brackets,
-  an exponent or a divisor, as in `(sin(ramp(t)))'`.
 - A primed bracket with the unknown in it is refused even if that cancels, as in `(y - y + t)'`. So are
   `y(t)'`, and a prime after an exponent's brackets whatever the base or sign, as in `2^-(t)'`.
 - A primed bracket may stand wherever its derivative could, as in `sin((t^2)')` or `(2t)' y`. There
@@ -91,4 +95,5 @@ The rest are the program's own choices.
 - Sines and cosines of multiples of pi/12 are worked out, and others such as cos(pi/5) are left as they
   are. So an answer can have terms that cancel, as evenly spaced waves do, or 4 cos(pi/5) and
   1 + sqrt(5). They're printed, but aren't reported as resonance, oscillation or growth.
+- A root may keep the square of a prime above 2,000 under its sign, as `sqrt(2003^2*2011)` does.
 - If the unknown is i, the imaginary unit is written j. The transform of a capital V is Vbar(s).

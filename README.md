@@ -129,13 +129,14 @@ the printing, which are only tested, as the next list says.
   equation, and finding that terms cancel. The arithmetic that the check trusts is compared with
   floating point, and generated wrong answers have to fail the check.
 - Reading the equation, which includes the time of each switch and the time and strength of each
-  impulse.
+  impulse. A primed bracket that switches at 0 is compared with the same one delayed.
 - Printing the working. That includes the first lines of the answer, which are put together from the
   inverses and not from the checked formulas. test/working.py shares no code with the program. It
   compares the printed equations with numerical integration, and works out for itself each impulse's
   strength and jump, the resonance, which terms fade and what happens in the long run. It also reads
   refusals, and fails if a step is missing. It uses floating point, so the near misses that are too fine
   for that are in the other tests.
+- A factor that cancels doesn't prevent an answer, however the terms are written, and a near miss does.
 - An impulse or a prime in the wrong place is refused.
 - A prime takes the whole of its bracket and nothing outside it. The derivative, with its impulses, is
   compared with numerical integration.
