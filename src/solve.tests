@@ -93,16 +93,22 @@ test "every such system is solved with impulses too" (sample: SampleProblem, blo
   expect solve(sample.with_impulses(blows)).outcome is :solved(_)
 }
 
+table Start | written: Str {
+  zero      | "0"
+  one       | "1"
+  fifth     | "pi/5"
+}
+
 // The answer is chosen first, and the input is what the left side makes of it. Its slope is
 // multiplied by a number that may not look like 1.
 test "a factor cancels however the terms are written, and not for a near miss" (
   zero: HiddenZero,
   term: SampleTerm,
+  start: Start,
 ) {
   set_time_limit(120s)
-  start = each("0", "1", "pi/5")
   f = notation.of_signal(samples.signal_of([term]))
-  y = "(1 + t + ramp(t - {start})^2 ({f}))"
+  y = "(1 + t + ramp(t - {start.written})^2 ({f}))"
   equation = "y''' + y' + y = {y}''' + # {y}' + {y}"
   conditions = "y(0) = 1, y'(0) = 1, y''(0) = 0"
 
