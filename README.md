@@ -3,7 +3,7 @@
 Solves a linear differential equation with constant coefficients by Laplace transforms, and prints
 a model answer: each transform, the roots, any resonance, the partial fractions and their inverses,
 the answer on each stretch between switches, its fading and lasting parts, and a check by
-differentiating. Everything is exact. [test/step.out](test/step.out) is a complete example.
+differentiating. Everything is exact. [test/workings/step.out](test/workings/step.out) is a complete example.
 
 ## Running it
 
@@ -36,7 +36,7 @@ exits with 1.
 that time. At 2, `u(t - 2)` is on and `u(2 - t)` is off. Impulses at the same time add up, and one
 before 0 is dropped. One at 0 counts in full, and the starting values hold just before it. At each
 impulse, the derivative one below the equation's order jumps by the strength divided by the leading
-coefficient. [test/hammer.out](test/hammer.out) is a complete example.
+coefficient. [test/workings/hammer.out](test/workings/hammer.out) is a complete example.
 
 These are mistakes in typing: an impulse times another, or times the unknown; one in a power, a
 divisor, a function's brackets or a starting value; one with a prime; and one whose bracket isn't
