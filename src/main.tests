@@ -33,6 +33,7 @@ fn saved_working(name: Str) -> Text {
 // Each row has a file of its name in test/workings/.
 table Example     | equation: Str                                      | conditions: Str {
   step            | "y'' + 2y' + 2y = 2u(t - 1)"                       | "y(0) = 1, y'(0) = 0"
+  resonant_pulse  | "x'' + 4x = 3 sin(2t) u(pi - t)"                   | "x(0) = 0, x'(0) = 0"
 
   // Numbers, and what only looks like an ambiguous form
   small_numbers   | "1e-3y' + y = 5e-2 t"                              | "y(0) = 0"
@@ -46,6 +47,7 @@ table Example     | equation: Str                                      | conditi
   scaled_impulse  | "y' + y = t^2 delta(4 - 2t)"                       | "y(0) = 0"
   two_impulses    | "y'' + y = delta(t + 1) - delta(t - 3pi) + delta(t - pi)" | "y(0) = 0, y'(0) = 0"
   zero_strength   | "y' + y = sin(t) delta(t - pi) + u(t - 1)"         | "y(0) = 0"
+  positive_first  | "y' + y = delta(t - 1) - 1"                        | "y(0) = 0"
 
   // Primed brackets
   primed_supply   | "i'' + 2i' + 5i = (10 sin(t))'"                    | "i(0) = 0, i'(0) = 0"
@@ -64,6 +66,14 @@ test "each example gets its whole working" with scenarios {
   with_tool(() => {
     expect laplace(example.equation, example.conditions)
       == CommandResult { stdout: saved_working(example.name) }
+  })
+}
+
+test "starting values may come apart and in any order, and V has the transform Vbar"
+    with scenarios {
+  with_tool(() => {
+    expect run_command(shlex.join(["V'' + 2V' + V = e^(-t)", "V'(0) = 0", "V(0) = 1"]))
+      == CommandResult { stdout: saved_working("capital_unknown") }
   })
 }
 
@@ -132,6 +142,7 @@ test "a denominator that can't be split is reported, with no answer" with scenar
     expect result.stdout.contains("Y(s) = 1/(s (s^3 + s + 1))\n")
     expect result.stdout.contains("No answer\n  The denominator has the factor s^3 + s + 1.\n")
     expect not result.stdout.contains("y(t)")
+    expect result.stdout == saved_working("unsplit")
   })
 }
 
@@ -159,6 +170,7 @@ test "switching on five phases that cancel makes no stretch" with scenarios {
     result = laplace("y' + y = u(t - 1) ({five_phases})", "y(0) = 0")
     expect result.exit_code == 0 and result.stdout.count("which is the input") == 1
     expect result.stdout.contains("Answer\n  y(t) = 0\n")
+    expect result.stdout == saved_working("cancelled_switch")
   })
 }
 
@@ -170,6 +182,7 @@ test "terms that cancel don't prevent an answer, but a near miss does" with scen
 
     steady = laplace("y''' + y' + y = cos(pi/5)", "y(0) = (1 + sqrt(5))/4, {rest}")
     expect steady.exit_code == 0 and steady.stdout.contains("Answer\n  y(t) = (1 + sqrt(5))/4\n")
+    expect steady.stdout == saved_working("cancelled_factor")
 
     near = laplace("y''' + y' + y = cos(pi/5)", "y(0) = 0.809, {rest}")
     expect near.exit_code == 1 and near.stdout.contains("No answer")
@@ -238,8 +251,9 @@ fn expect_refused(marked: Str, conditions: Str, message: Str) {
 }
 
 test "a missing starting value is named, with no pointer" with scenarios {
+  equation = each("y'' = 1", "y'' + y = 1")
   with_tool(() => {
-    expect laplace("y'' = 1", "y(0) = 0")
+    expect laplace(equation, "y(0) = 0")
       == CommandResult { exit_code: 2, stderr: "laplace: the starting value y'(0) is missing\n" }
   })
 }
@@ -286,6 +300,21 @@ test "a misplaced impulse is pointed out, and nothing is solved" with scenarios 
   with_tool(() => expect_refused(equation, "y(0) = 0", message))
 }
 
+test "a mistake in an impulse's bracket says so, unless it already names an impulse"
+    with scenarios {
+  advice = "isn't known. Use numbers, and y, t, e, pi, sinh, cosh, sin, cos, exp, sqrt, ramp, step, u, H, delta"
+  (inside, message) = each(
+    ("|dirac", "in this impulse's bracket, \"dirac\" {advice}"),
+    ("|impulse", "\"impulse\" {advice}"),
+    ("|delta t", "an impulse needs brackets, as in delta(t - 2)"),
+    ("1|/delta(t)", "an impulse can't be in a divisor"),
+    ("|delta(2)", "an impulse's bracket must be kt - b, with k not zero, as in delta(t - 2)"),
+    ("y|(delta(t))", "an impulse can't be in the unknown's brackets, or multiply it"),
+    ("(u(t))'|'", "the derivative of a jump is an impulse, which can't have a prime"),
+  )
+  with_tool(() => expect_refused("y' = delta({inside})", "y(0) = 0", message))
+}
+
 test "an impulse in a starting value is pointed out" with scenarios {
   with_tool(() => {
     expect laplace("y' = 1", "y(0) = 2δ(t)")
@@ -319,4 +348,9 @@ test "a space doesn't turn the unknown's derivative into a product" with scenari
 test "a jump at 0 can't be differentiated twice" with scenarios {
   message = "the derivative of a jump is an impulse, which can't have a prime"
   with_tool(() => expect_refused("y'' + y = (u(t))'|'", "y(0) = 0, y'(0) = 0", message))
+}
+
+test "inside a primed bracket, a switch at 0 can't be in an exponent" with scenarios {
+  message = "exp can only be taken of a multiple of t plus a number, such as 2t - 1"
+  with_tool(() => expect_refused("y' + y = (e^|(-ramp(t)))'", "y(0) = 0", message))
 }
