@@ -2,7 +2,7 @@ type Denominator = Int where 1 <= it <= 48
 
 fn pi_times(top: Int, bottom: Int) -> Number { Number.pi().mul(Number.ratio(top, bottom)) }
 
-test "the table follows the addition formulas all the way round" {
+test "the table of sines and cosines follows the addition formulas all the way round" {
   twelfths = each(-25..=25)
   step = split(pi_times(1, 12))
   before = split(pi_times(twelfths, 12))

@@ -84,7 +84,10 @@ test "a jolt to any derivative, at the start or at any switch, fails" (sample: S
   expect_jolts_to_fail(sample.exact())
 }
 
-test "so does a jolt at any impulse" (sample: SampleProblem, blows: SamplePieces) {
+test "a jolt to any derivative, at any impulse, fails" (
+  sample: SampleProblem,
+  blows: SamplePieces,
+) {
   set_time_limit(120s)
   expect_jolts_to_fail(sample.with_impulses(blows))
 }

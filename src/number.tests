@@ -79,7 +79,7 @@ test "numbers that differ in just one place are unequal" (x: Sample, n: Small) {
   }
 }
 
-test "so are numbers that differ only below the bar" (a: Small, b: Small) {
+test "numbers that differ only below the bar are unequal" (a: Small, b: Small) {
   top = each(Number.whole(1), root(2))
   below = Number.pi().add(Number.whole(a))
   expect (top.div(below) == top.div(Number.pi().add(Number.whole(b)))) == (a == b)

@@ -84,7 +84,10 @@ test "an exponential that has lost its superscript is refused, wherever it stand
   }
 }
 
-test "so is one whose coefficient and rate run together into a number" (rate: u8, spot: Spot) {
+test "an exponential whose coefficient and rate run together into a number is refused" (
+  rate: u8,
+  spot: Spot,
+) {
   for before in ["5", "0.25", ".5", "10."] {
     for sign in ["", "+", "-", "−"] {
       for time in ["t", "t/2", "(t - 1)"] {

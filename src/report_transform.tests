@@ -9,7 +9,11 @@ test "the problem as it's stated can be typed back in" (sample: SampleProblem, d
   expect_to_read_back(sample.exact(), divisor)
 }
 
-test "so can one with impulses" (sample: SampleProblem, blows: SamplePieces, divisor: Angle) {
+test "a problem with impulses can be typed back in as it's stated" (
+  sample: SampleProblem,
+  blows: SamplePieces,
+  divisor: Angle,
+) {
   expect_to_read_back(sample.with_impulses(blows), divisor)
 }
 
@@ -51,7 +55,9 @@ fn working_for(equation: Str, conditions: Str) -> Text {
 }
 
 // Equal numbers can be written differently, so this compares the workings themselves.
-test "however its square roots are combined, it gets the same working" (roots: [Radicand; 3]) {
+test "a stated problem gets the same working, however its square roots are combined" (
+  roots: [Radicand; 3],
+) {
   (a, b, c) = (root_of(roots[0]), root_of(roots[1]), root_of(roots[2]))
   x = each("{a} {b}", "{a}/{b}", "({a} + {b}) {c}", "{a}/({b} + {c})", "{a} + pi {b} {c}")
   (equation, start) = each(

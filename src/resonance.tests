@@ -19,7 +19,7 @@ test "an exact match is resonance" {
   expect count("y'' = 1") == 1
 }
 
-test "a near miss isn't" {
+test "a near miss isn't resonance" {
   expect count("y'' + 4y = sin(2.000000000000000000001t)") == 0
   expect count("y'' + 2y = sin(1.4142135623730951t)") == 0
   expect count("y'' + pi^2 y = sin(3.141592653589793t)") == 0
@@ -27,7 +27,7 @@ test "a near miss isn't" {
   expect count("y'' + 2y' + 5y = cos(2t) + e^-t") == 0
 }
 
-test "nor is a term that cancels, or that isn't on yet" {
+test "a term that cancels, or that isn't on yet, isn't resonance" {
   expect count("y'' + y = sin(t) + sin(t + 2pi/3) + sin(t + 4pi/3)") == 0
   expect count("y'' + y = sin(t) (1 + 2cos(2pi/5) + 2cos(4pi/5))") == 0
   expect count("y'' + y = sin(t) (4cos(pi/5) - 1 - sqrt(5))") == 0

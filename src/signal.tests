@@ -16,7 +16,9 @@ test "a derivative is the slope of the graph" (f: SampleTerms) {
   expect is_close(value_of(signal_of(f).derivative(), 0.7), (8.0 * near - far) / (12.0 * step))
 }
 
-test "so it is when the rate and the frequency are irrational" (f: SampleTerms) {
+test "a derivative is the slope of the graph when the rate and the frequency are irrational" (
+  f: SampleTerms,
+) {
   g = signal_of(f).mul(samples.formula("e^((1 - sqrt(2)) t) sin(pi t/3 + 1/pi)"))
   step = 1e-4
   near = value_of(g, 0.7 + step) - value_of(g, 0.7 - step)

@@ -88,7 +88,10 @@ test "an impulse can bring in a denominator that can't be split, or cancel one" 
   expect is_solved_by(struck(driven, "1", "2"), ["0", "(t - 1)^2"])
 }
 
-test "every such system is solved with impulses too" (sample: SampleProblem, blows: SamplePieces) {
+test "every system of linear and quadratic factors is solved with impulses" (
+  sample: SampleProblem,
+  blows: SamplePieces,
+) {
   set_time_limit(120s)
   expect solve(sample.with_impulses(blows)).outcome is :solved(_)
 }
