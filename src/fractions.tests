@@ -1,11 +1,9 @@
 import ./roots { Factor }
-import ./samples { SampleTerms, signal_of }
+import ./samples { SampleTerms, in_s, signal_of }
 import ./switched { Piece }
 
-fn from(coefficients: [Int]) -> InS { polynomial.of(coefficients.map(each => Number.whole(each))) }
-
 test "1/(s^2 (s^2 + 2s + 2)) splits as it does by hand" {
-  whole = Ratio { numerator: from([1]), denominator: roots.factorize(from([0, 0, 2, 2, 1])) }
+  whole = Ratio { numerator: in_s([1]), denominator: roots.factorize(in_s([0, 0, 2, 2, 1])) }
   half = Number.ratio(1, 2)
   zero = Number.whole(0)
   expect split(whole).map(each => (each.power, each.slope, each.constant))

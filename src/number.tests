@@ -1,9 +1,9 @@
+import ./samples { root }
+
 type Small = Int where -4 <= it <= 4
 
 // Stands for (a + b sqrt(2) + c sqrt(3) + d sqrt(6) + e pi) / (1 + f pi).
 data Sample { a: Small, b: Small, c: Small, d: Small, e: Small, f: Small }
-
-fn root(n: Int) -> Number { of_surd(polynomial.one(), integer(n)) }
 
 fn Sample.exact(self) -> Number {
   roots = root(2).times(@b).add(root(3).times(@c)).add(root(6).times(@d))

@@ -1,9 +1,7 @@
-import ./field { Field }
-
-fn from(coefficients: [Int]) -> InS { polynomial.of(coefficients.map(each => Number.whole(each))) }
+import ./samples { in_s }
 
 fn over(numerator: [Int], denominator: [Int]) -> Ratio {
-  Ratio { numerator: from(numerator), denominator: roots.factorize(from(denominator)) }
+  Ratio { numerator: in_s(numerator), denominator: roots.factorize(in_s(denominator)) }
 }
 
 test "ratios are added over their least common denominator" {
@@ -12,12 +10,12 @@ test "ratios are added over their least common denominator" {
 }
 
 test "dividing cancels common factors" {
-  expect over([1, 1], [0, 1]).divide(roots.factorize(from([0, 1, 1]))) == over([1], [0, 0, 1])
-  expect over([], [0, 1]).divide(roots.factorize(from([1, 1, 0, 1]))) == of(from([]))
+  expect over([1, 1], [0, 1]).divide(roots.factorize(in_s([0, 1, 1]))) == over([1], [0, 0, 1])
+  expect over([], [0, 1]).divide(roots.factorize(in_s([1, 1, 0, 1]))) == of(in_s([]))
 }
 
 test "a factor that can't be split stays, unless it cancels" {
-  cubic = roots.factorize(from([1, 1, 0, 1]))
+  cubic = roots.factorize(in_s([1, 1, 0, 1]))
   expect not over([1], [0, 1]).divide(cubic).is_split()
   expect over([1, 1, 0, 1], [0, 1]).divide(cubic) == over([1], [0, 1])
 }

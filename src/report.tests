@@ -1,6 +1,4 @@
-import ./samples { struck }
-
-fn working_for(given: Problem) -> Text { write(given, solve.solve(given)) }
+import ./samples { struck, working_for }
 
 fn circuit(input: Str) -> Problem { problem.parse("2y' + y = {input}", ["y(0) = 1"]) }
 

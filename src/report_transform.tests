@@ -1,8 +1,6 @@
 import ./problem
-import ./report
-import ./samples { Angle, SamplePieces, SampleProblem }
+import ./samples { Angle, SamplePieces, SampleProblem, working_for }
 import ./signal
-import ./solve
 import ./switched
 
 test "the problem as it's stated can be typed back in" (sample: SampleProblem, divisor: Angle) {
@@ -49,11 +47,6 @@ fn root_of(radicand: Radicand) -> Text {
   "sqrt({radicand.small}*{radicand.squared.value}^2*{radicand.single.value})"
 }
 
-fn working_for(equation: Str, conditions: Str) -> Text {
-  given = problem.parse(equation, [conditions])
-  report.write(given, solve.solve(given))
-}
-
 // Equal numbers can be written differently, so this compares the workings themselves.
 test "a stated problem gets the same working, however its square roots are combined" (
   roots: [Radicand; 3],
@@ -65,7 +58,7 @@ test "a stated problem gets the same working, however its square roots are combi
     ("({x}) y' + y = 0", x),
     ("y' = sin(({x}) t) + (e^({a} t) {b} u(t - ({x})))'", "0"),
   )
-  first = working_for(equation, "y(0) = {start}")
+  first = working_for(problem.parse(equation, ["y(0) = {start}"]))
   stated = first.lines()
-  expect working_for(stated[1], stated[2]) == first
+  expect working_for(problem.parse(stated[1], [stated[2]])) == first
 }

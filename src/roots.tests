@@ -1,3 +1,5 @@
+import ./samples { in_s }
+
 type Small = Int where -3 <= it <= 3
 
 // Stands for s^2 + middle * s + constant.
@@ -5,21 +7,19 @@ data Quadratic { middle: Small, constant: Small }
 
 type Quadratics = List<Quadratic> where it.size <= 3
 
-fn from(coefficients: [Int]) -> InS { polynomial.of(coefficients.map(each => Number.whole(each))) }
-
 fn splits(whole: InS) -> Bool {
   found = factorize(whole)
   found.unsplit.degree() == 0 and product(found.factors) == whole.monic()
 }
 
 test "any product of quadratics splits" (quadratics: Quadratics) {
-  var whole = from([5])
-  for each in quadratics { whole = whole.mul(from([each.constant, each.middle, 1])) }
+  var whole = in_s([5])
+  for each in quadratics { whole = whole.mul(in_s([each.constant, each.middle, 1])) }
   expect splits(whole)
 }
 
 test "repeated roots are counted" {
-  expect factorize(from([1, 1]).pow(3).mul(from([5, 2, 1]).pow(2))).factors == [
+  expect factorize(in_s([1, 1]).pow(3).mul(in_s([5, 2, 1]).pow(2))).factors == [
     Factor { root: Exponent { rate: Number.whole(-1) }, multiplicity: 3 },
     Factor {
       root: Exponent { rate: Number.whole(-1), frequency: Number.whole(2) },
@@ -29,21 +29,21 @@ test "repeated roots are counted" {
 }
 
 test "quartics of beams and coupled springs split" {
-  expect splits(from([1, 0, 0, 0, 1]))
-  expect splits(from([1, 0, 3, 0, 1]))
-  expect splits(from([1, 0, -10, 0, 1]))
-  expect splits(from([2, 4, 6, 4, 1]))
+  expect splits(in_s([1, 0, 0, 0, 1]))
+  expect splits(in_s([1, 0, 3, 0, 1]))
+  expect splits(in_s([1, 0, -10, 0, 1]))
+  expect splits(in_s([2, 4, 6, 4, 1]))
 }
 
 test "pi may be in a coefficient" {
   undamped = Exponent { rate: Number.whole(0), frequency: Number.pi() }.factor()
-  expect splits(undamped.pow(2).mul(from([0, 1])))
-  expect not splits(undamped.add(from([0, 1])))
+  expect splits(undamped.pow(2).mul(in_s([0, 1])))
+  expect not splits(undamped.add(in_s([0, 1])))
 }
 
 test "what can't be split is left over" {
-  cubic = from([1, 1, 0, 1])
-  found = factorize(cubic.pow(2).mul(from([2, 1])))
+  cubic = in_s([1, 1, 0, 1])
+  found = factorize(cubic.pow(2).mul(in_s([2, 1])))
   expect found.unsplit == cubic.pow(2) and found.factors.size == 1
-  expect factorize(from([2, 0, 4, 0, 1])).factors.is_empty()
+  expect factorize(in_s([2, 0, 4, 0, 1])).factors.is_empty()
 }

@@ -1,11 +1,15 @@
-// Small generated signals and problems, and values in floating point that owe nothing to the exact
-// code.
+// What the tests share: small generated signals and problems, short ways to write a value, and
+// values in floating point that owe nothing to the exact code.
+import big { Integer }
 import math { pi }
 import ./field { Field }
 import ./number { InPi, Number }
 import ./polynomial
 import ./problem { Problem }
+import ./report
+import ./roots { InS }
 import ./signal { Line, Shape, Signal, Wave }
+import ./solve
 import ./switched
 
 pub type Small = Int where -2 <= it <= 2
@@ -88,6 +92,13 @@ fn at_pi(value: InPi) -> F64 {
   total
 }
 
+pub fn root(n: Int) -> Number { number.of_surd(polynomial.one(), Integer.from_int(n)) }
+
+// Returns a polynomial in s. The constant comes first.
+pub fn in_s(coefficients: [Int]) -> InS { polynomial.of(coefficients.map(n => Number.whole(n))) }
+
+pub fn working_for(given: Problem) -> Text { report.write(given, solve.solve(given)) }
+
 // Reads a formula in t that has no switches.
 pub fn formula(text: Str) -> Signal {
   problem.parse("y' = {text}", ["y(0) = 0"]).input.to_signal() else panic("it has a switch")
@@ -129,7 +140,7 @@ pub fn SampleProblem.exact(self) -> Problem {
     var coefficients: List<Int> = [factor.constant]
     if factor.middle is some(middle) { coefficients.push(middle) }
     coefficients.push(1)
-    characteristic = characteristic.mul(polynomial.of(coefficients.map(n => Number.whole(n))))
+    characteristic = characteristic.mul(in_s(coefficients))
   }
 
   var input = switched.zero()

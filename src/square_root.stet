@@ -2,7 +2,6 @@
 import big { Integer }
 import ./field { Field }
 import ./number { Number }
-import ./polynomial
 import ./rational { Rational }
 
 // Larger square factors may stay under the root sign, which is untidy but just as exact.

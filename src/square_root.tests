@@ -1,4 +1,4 @@
-fn root(n: Int) -> Number { number.of_surd(polynomial.one(), Integer.from_int(n)) }
+import ./samples { root }
 
 test "every fraction that isn't negative has a root" (top: u32, bottom: u16) {
   x = Number.ratio(top, Int(bottom) + 1)
