@@ -48,8 +48,6 @@ fn reciprocal_at(root: Exponent, value: InS) -> InS {
   conjugate.scale(reduced.mul(conjugate).rem(root.factor()).leading().inverse())
 }
 
-pub fn Fraction.is_zero(self) -> Bool { @slope.is_zero() and @constant.is_zero() }
-
 pub fn Fraction.numerator(self) -> InS {
   @root.shifted_s().scale(@slope).add(polynomial.constant(@constant))
 }
