@@ -1,5 +1,5 @@
 // Checks an answer by differentiating it. This makes no use of transforms, roots or fractions.
-import ./balance { are_equal }
+import ./cancelling { are_equal, without_cancelled }
 import ./number { Number }
 import ./problem { Problem }
 import ./signal { Signal }
@@ -219,5 +219,5 @@ fn strength_at(problem: Problem, time: Number) -> Signal {
   claim if not problem.input.impulses.any(impulse => impulse.time == time) { result.is_zero() }
 
   here = problem.input.impulses.filter(impulse => impulse.time == time)
-  balance.without_balanced(signal.sum(here.map(impulse => impulse.factor)).at(time))
+  without_cancelled(signal.sum(here.map(impulse => impulse.factor)).at(time))
 }

@@ -1,5 +1,5 @@
 import ./field { Field }
-import ./samples { HiddenZero, SamplePieces, SampleProblem, SampleTerm }
+import ./samples { CancellingSum, SamplePieces, SampleProblem, SampleTerm }
 import ./solve
 import ./switched
 
@@ -114,7 +114,7 @@ test "terms that cancel don't count in the check, and a near miss does" {
   right = solution(given)
   shape = each("1", "t", "cos(t)", "sin(t)", "cos(t - 1)", "sin(t - 1)")
   (size, is_zero) = each(("0", true), ("1e-30", false))
-  error = samples.formula("({each(HiddenZero.all).written} + {size}) * {shape}")
+  error = samples.formula("({each(CancellingSum.all).written} + {size}) * {shape}")
   expect is_answer(given, [right[0].add(error), right[1].add(error)]) == is_zero
   expect is_answer(given, [right[0], right[1].add(error)]) == is_zero
 }

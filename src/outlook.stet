@@ -1,5 +1,5 @@
 // What an answer does in the long run.
-import ./balance
+import ./cancelling { without_cancelled }
 import ./signal { Shape, Signal }
 
 pub type Outlook = grows | settles(Signal) | oscillates
@@ -8,7 +8,7 @@ pub type Outlook = grows | settles(Signal) | oscillates
 pub fn of(lasting: Signal) -> Outlook {
   proved require every term in lasting.terms { term.shape.growth.slope.sign() >= 0 }
 
-  spec terms = balance.without_balanced(lasting).terms
+  spec terms = without_cancelled(lasting).terms
 
   // It grows just if a term that doesn't cancel has a rising exponential, or a bare power of t.
   claim (result is :grows) == any term in terms { is_growing(term.shape) }
@@ -22,7 +22,7 @@ pub fn of(lasting: Signal) -> Outlook {
     identical(limit.terms, terms) and every term in terms { is_constant(term.shape) }
   }
 
-  present = balance.without_balanced(lasting)
+  present = without_cancelled(lasting)
   if present.is_unbounded() { return :grows }
   if present.terms.any(term => not term.shape.angle.slope.is_zero()) { return :oscillates }
 

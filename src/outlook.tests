@@ -1,4 +1,4 @@
-import ./samples { formula }
+import ./samples { CancellingSum, formula }
 
 test "a ramp, a resonant wave and the slowest rising exponential all grow" {
   expect of(formula(each("t", "t^2", "1 + t sin(t)", "cos(t) - e^(1e-40 t)", "e^t sin(t)")))
@@ -15,7 +15,7 @@ test "a constant settles, even if it's written with e or cos" {
 }
 
 test "terms that cancel neither grow nor oscillate" {
-  zero = "(4cos(pi/5) - 1 - sqrt(5))"
+  zero = "({each(CancellingSum.all).written})"
   expect of(formula("2 + {zero} (t + e^t + sin(t))")) == :settles(formula("2"))
   expect of(formula("cos(2t) + {zero} t sin(t)")) is :oscillates
 }

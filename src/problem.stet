@@ -1,6 +1,6 @@
 // An equation with its starting values, and how to read them.
 import scan { Scanner }
-import ./balance
+import ./cancelling { comes_to_zero }
 import ./expression
 import ./linear { Function, Linear, Mistake }
 import ./number { Number }
@@ -28,9 +28,7 @@ pub data Place { text: Text, at: Size }
 pub fn parse(equation: Str, conditions: [Text]) -> Problem {
   // The input really changes at each switch, so none makes a stretch for nothing.
   claim if succeeds {
-    every piece in result.input.pieces {
-      piece.start.is_zero() or not balance.without_balanced(piece.signal).is_zero()
-    }
+    every piece in result.input.pieces { piece.start.is_zero() or not comes_to_zero(piece.signal) }
   }
 
   text = in_plain_characters(equation)
@@ -45,7 +43,7 @@ pub fn parse(equation: Str, conditions: [Text]) -> Problem {
   Problem {
     unknown,
     characteristic: upright.derivatives,
-    input: upright.known.neg().without_idle_switches(),
+    input: upright.known.neg().without_cancelled_switches(),
     starting_values: parse_starting_values(conditions, unknown, upright.derivatives.degree()),
   }
 }

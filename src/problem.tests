@@ -1,5 +1,5 @@
 import ./notation
-import ./samples { HiddenZero, SampleTerm, signal_of }
+import ./samples { CancellingSum, SampleTerm, signal_of }
 
 fn complaint(equation: Str, conditions: Str) -> Text {
   _ = parse(equation, [conditions]) catch invalid { return invalid.message }
@@ -301,14 +301,14 @@ fn stretches_of(input: Str) -> List<switched.Stretch> {
 }
 
 test "a switch makes a stretch just when it changes the input" (
-  zero: HiddenZero,
+  zero: CancellingSum,
   term: SampleTerm,
 ) {
   f = signal_of([term])
   others = "1 + u(t - 2) + delta(t - 3)"
   switch = each("u(t - 1) #", "u(pi/5 - t) #", "ramp(t - 2) #", "u(t - 3) #", "(u(t - 1) #)'")
-  idle = switch.replace("#", "({zero.written}) ({notation.of_signal(f)})")
-  expect stretches_of("{others} + {idle}") == stretches_of(others)
+  cancelled = switch.replace("#", "({zero.written}) ({notation.of_signal(f)})")
+  expect stretches_of("{others} + {cancelled}") == stretches_of(others)
 
   slight = switch.replace("#", "({zero.written} + 1e-30) ({notation.of_signal(f)})")
   plain = switch.replace("#", "({notation.of_signal(f)})")

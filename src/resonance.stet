@@ -1,5 +1,5 @@
 // Finds where the input drives the system at one of its own exponents.
-import ./balance
+import ./cancelling { without_cancelled }
 import ./roots { Exponent, InS }
 import ./signal { Signal, Term }
 import ./transform
@@ -11,14 +11,14 @@ pub fn exponents(characteristic: InS, input: Signal) -> List<Exponent> {
 
   // Each comes from a term of the input that doesn't cancel.
   claim every exponent in result {
-    any term in balance.without_balanced(input).terms {
+    any term in without_cancelled(input).terms {
       identical(exponent.rate, term.shape.growth.slope)
         and identical(exponent.frequency, term.shape.angle.slope)
     }
   }
 
   // None is missed.
-  claim every term in balance.without_balanced(input).terms {
+  claim every term in without_cancelled(input).terms {
     exponent = Exponent { rate: term.shape.growth.slope, frequency: term.shape.angle.slope }
     if is_root(exponent, characteristic) { result.has(exponent) }
   }
@@ -27,7 +27,7 @@ pub fn exponents(characteristic: InS, input: Signal) -> List<Exponent> {
   claim every at, exponent in result { not result[..at].has(exponent) }
 
   var found = List<Exponent>()
-  for term in balance.without_balanced(input).terms {
+  for term in without_cancelled(input).terms {
     exponent = transform.exponent_of(term.shape)
     if is_root(exponent, characteristic) { found.push_unique(exponent) }
   }

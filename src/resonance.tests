@@ -1,7 +1,7 @@
 import ./field { Field }
 import ./number { Number }
 import ./problem
-import ./samples { SampleFactor, SampleFactors, SampleProblem, SampleTerms }
+import ./samples { CancellingSum, SampleFactor, SampleFactors, SampleProblem, SampleTerms }
 import ./solve
 import ./switched
 
@@ -29,8 +29,7 @@ test "a near miss isn't resonance" {
 
 test "a term that cancels, or that isn't on yet, isn't resonance" {
   expect count("y'' + y = sin(t) + sin(t + 2pi/3) + sin(t + 4pi/3)") == 0
-  expect count("y'' + y = sin(t) (1 + 2cos(2pi/5) + 2cos(4pi/5))") == 0
-  expect count("y'' + y = sin(t) (4cos(pi/5) - 1 - sqrt(5))") == 0
+  expect count("y'' + y = sin(t) ({each(CancellingSum.all).written})") == 0
   expect count("y'' + y = sin(t) u(t - 1)") == 0
 }
 

@@ -104,12 +104,12 @@ pub fn formula(text: Str) -> Signal {
   problem.parse("y' = {text}", ["y(0) = 0"]).input.to_signal() else panic("it has a switch")
 }
 
-// Each of these is zero, though it has no like terms.
-pub table HiddenZero | written: Str {
-  golden             | "4cos(pi/5) - 1 - sqrt(5)"
-  fifths             | "1 + 2cos(2pi/5) + 2cos(4pi/5)"
-  sevenths           | "2 sin(2pi/7) + 2 sin(4pi/7) - 2 sin(pi/7) - sqrt(7)"
-  phases             | "cos(1) + cos(1 + 2pi/5) + cos(1 + 4pi/5) + cos(1 + 6pi/5) + cos(1 + 8pi/5)"
+// In each of these the terms cancel, though no two are alike.
+pub table CancellingSum | written: Str {
+  golden                | "4cos(pi/5) - 1 - sqrt(5)"
+  fifths                | "1 + 2cos(2pi/5) + 2cos(4pi/5)"
+  sevenths              | "2 sin(2pi/7) + 2 sin(4pi/7) - 2 sin(pi/7) - sqrt(7)"
+  phases                | "cos(1) + cos(1 + 2pi/5) + cos(1 + 4pi/5) + cos(1 + 6pi/5) + cos(1 + 8pi/5)"
 }
 
 // Returns the problem with factor * delta(t - time) added to its input.

@@ -15,6 +15,7 @@ pub data Shape { power: Size = 0, growth: Line = Line {}, angle: Line = Line {},
 pub data Term { coefficient: Number, shape: Shape }
 
 // The terms are sorted, none is zero, and like terms are collected. No frequency is negative.
+// Unlike terms can still cancel, which `==` and `is_zero` don't see. See cancelling.stet for that.
 pub type Signal { pub readonly terms: List<Term> }
 
 pub fn zero() -> Signal { Signal { terms: [] } }

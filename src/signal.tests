@@ -67,7 +67,8 @@ test "advancing moves the graph" (f: SampleTerms) {
   expect is_close(value_of(signal_of(f).advanced(time), 0.25), later)
 }
 
-// The check on an answer relies on this, since it compares terms and not values.
+// The check on an answer relies on this. It only looks for terms that cancel among those that are
+// left once like terms are collected.
 test "two routes to a value give the same terms" (f: SampleTerms, g: SampleTerms, at: Angle) {
   time = at.exact()
   a = signal_of(f)

@@ -1,5 +1,5 @@
 // Solves a problem, and keeps each step for the report.
-import ./balance
+import ./cancelling { comes_to_zero, could_cancel }
 import ./check
 import ./field { Field }
 import ./fractions { Fraction }
@@ -124,7 +124,7 @@ fn cancel_remainders(take parts: List<Part>, factor: InS) -> List<Part> {
 
 // Returns none unless there are remainders, and they cancel.
 fn without_remainders(parts: [Part], factor: InS) -> List<Part>? {
-  if not balance.could_cancel(parts.map(part => part.weight)) { return none }
+  if not could_cancel(parts.map(part => part.weight)) { return none }
   if parts.all(part => part.ratio.numerator.rem(factor).is_zero()) { return none }
 
   var below = List<Factor>()
@@ -147,7 +147,7 @@ fn without_remainders(parts: [Part], factor: InS) -> List<Part>? {
     }
   }
 
-  if remainders.all(total => balance.without_balanced(total).is_zero()) { cleared } else { none }
+  if remainders.all(total => comes_to_zero(total)) { cleared } else { none }
 }
 
 pub fn Part.is_plain(self) -> Bool { @delay.is_zero() and @weight == Shape {} }

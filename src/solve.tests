@@ -1,5 +1,7 @@
 import ./notation
-import ./samples { HiddenZero, SamplePieces, SampleProblem, SampleTerm, is_close, struck, value_of }
+import ./samples {
+  CancellingSum, SamplePieces, SampleProblem, SampleTerm, is_close, struck, value_of,
+}
 
 const at_rest = "y(0) = 0, y'(0) = 0"
 
@@ -51,7 +53,7 @@ test "a denominator that can't be split is refused promptly, however awkward the
 }
 
 test "waves that cancel prevent no answer, even at a root that wasn't found" {
-  input = "({each(HiddenZero.all).written}) sin(t)"
+  input = "({each(CancellingSum.all).written}) sin(t)"
   expect gives("y''' + pi y'' + y' + pi y = {input}", "{at_rest}, y''(0) = 0", ["0"])
 }
 
@@ -105,7 +107,7 @@ table Start | written: Str {
 // The answer is chosen first, and the input is what the left side makes of it. Its slope is
 // multiplied by a number that may not look like 1.
 test "a factor cancels however the terms are written, and not for a near miss" (
-  zero: HiddenZero,
+  zero: CancellingSum,
   term: SampleTerm,
   start: Start,
 ) {

@@ -1,6 +1,6 @@
 // Signals that switch on partway, and impulses. Only times from 0 onward matter, and what switches
 // at 0.
-import ./balance
+import ./cancelling { comes_to_zero, without_cancelled }
 import ./field { Field }
 import ./number { Number }
 import ./signal { Signal }
@@ -48,7 +48,7 @@ pub fn impulse(time: Number, factor: Signal) -> Switched {
 }
 
 // Returns the factor's value at the impulse's time, as a constant signal.
-pub fn Impulse.strength(self) -> Signal { balance.without_balanced(@factor.at(@time)) }
+pub fn Impulse.strength(self) -> Signal { without_cancelled(@factor.at(@time)) }
 
 pub fn Switched.is_zero(self) -> Bool { self == zero() }
 
@@ -56,16 +56,14 @@ pub fn Switched.is_zero(self) -> Bool { self == zero() }
 pub fn Switched.forget_onset(edit self) { @onset = signal.zero() }
 
 // Returns the same function, without any switch after 0 whose terms cancel.
-pub fn Switched.without_idle_switches(self) -> Switched {
+pub fn Switched.without_cancelled_switches(self) -> Switched {
   // Nothing that changes the signal is lost.
   claim identical(result.impulses, @impulses)
   claim every piece in @pieces {
-    result.pieces.count_of(piece) > 0 or balance.without_balanced(piece.signal).is_zero()
+    result.pieces.count_of(piece) > 0 or comes_to_zero(piece.signal)
   }
 
-  pieces = @pieces.filter(piece => {
-    piece.start.is_zero() or not balance.without_balanced(piece.signal).is_zero()
-  })
+  pieces = @pieces.filter(piece => { piece.start.is_zero() or not comes_to_zero(piece.signal) })
 
   Switched { ..self, pieces }
 }
@@ -171,9 +169,9 @@ pub fn Switched.derivative(self) -> Switched {
   }
 }
 
-fn Switched.jump_at_zero(self) -> Signal { balance.without_balanced(@onset.at(Number.whole(0))) }
+fn Switched.jump_at_zero(self) -> Signal { without_cancelled(@onset.at(Number.whole(0))) }
 
-fn Piece.jump(self) -> Signal { balance.without_balanced(@signal.at(@start)) }
+fn Piece.jump(self) -> Signal { without_cancelled(@signal.at(@start)) }
 
 // Returns none if there's an impulse, or anything switches.
 pub fn Switched.to_signal(self) -> Signal? {

@@ -74,7 +74,7 @@ for k in $(seq 60); do input="$input + cos(${k}t) u(t)"; done
 "$PROGRAM" "y'' + y' + y = ($input)'" "$(at_rest 2)" > out
 grep -qF "y' jumps by 60 at t = 0" out
 
-# Thirty-five balanced phases, from the start and at sixty switches, which all come to nothing.
+# Thirty-five phases that cancel, from the start and at sixty switches.
 phases=0
 for k in $(seq 35); do phases="$phases + sin(t + $k*2pi/35)"; done
 input=1
