@@ -116,38 +116,56 @@ fn cancel_remainders(take parts: List<Part>, factor: InS) -> List<Part> {
 
   var cleared = List<Part>()
   for together in parts.chunks_by(part => part.delay) {
-    cleared.append(without_remainders(together, factor) else copy together)
+    cleared.append(cancel_remainders_at_delay(together, factor))
   }
 
   cleared
 }
 
-// Returns none unless there are remainders, and they cancel.
-fn without_remainders(parts: [Part], factor: InS) -> List<Part>? {
-  if not could_cancel(parts.map(part => part.weight)) { return none }
-  if parts.all(part => part.ratio.numerator.rem(factor).is_zero()) { return none }
+// Takes parts that have one delay. They're left as they are unless their remainders cancel.
+fn cancel_remainders_at_delay(parts: [Part], factor: InS) -> List<Part> {
+  if not might_remainders_cancel(parts, factor) { return copy parts }
 
+  divisions = divide_each(parts, factor)
+  if not do_remainders_cancel(divisions, factor) { return copy parts }
+
+  divisions.map(each => each.divisible).filter(part => not part.ratio.numerator.is_zero())
+}
+
+// A quick test that the weights could cancel, and that there's a remainder to take out.
+fn might_remainders_cancel(parts: [Part], factor: InS) -> Bool {
+  could_cancel(parts.map(part => part.weight))
+    and parts.any(part => not part.ratio.numerator.rem(factor).is_zero())
+}
+
+// A part with the remainder taken out of its numerator, so that the factor divides it.
+data Division { divisible: Part, remainder: InS }
+
+// The parts are put over a common denominator first, so that their remainders can be added up.
+fn divide_each(parts: [Part], factor: InS) -> List<Division> {
   var below = List<Factor>()
   for part in parts {
     below = ratio.least_multiple(below, part.ratio.denominator.factors)
   }
 
   common = roots.product(below)
-
-  var cleared = List<Part>(), remainders = List.filled(factor.degree(), signal.zero())
-  for part in parts {
+  parts.map(part => {
     numerator = part.ratio.numerator_over(common)
     remainder = numerator.rem(factor)
-    for power, coefficient in remainder.coefficients {
-      remainders[power] = remainders[power].add(signal.term(coefficient, part.weight))
-    }
+    divisible = Part { ..part, ratio: ratio.of(numerator.sub(remainder), below) }
+    Division { divisible, remainder }
+  })
+}
 
-    if numerator != remainder {
-      cleared.push(Part { ..part, ratio: ratio.of(numerator.sub(remainder), below) })
-    }
+// Returns true if the remainders, each times its part's weight, add up to zero at each power of s.
+fn do_remainders_cancel(divisions: [Division], factor: InS) -> Bool {
+  for power in 0..factor.degree() {
+    terms =
+      divisions.map(each => signal.term(each.remainder.coefficient(power), each.divisible.weight))
+    if not comes_to_zero(signal.sum(terms)) { return false }
   }
 
-  if remainders.all(total => comes_to_zero(total)) { cleared } else { none }
+  true
 }
 
 pub fn Part.is_plain(self) -> Bool { @delay.is_zero() and @weight == Shape {} }
