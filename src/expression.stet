@@ -1,6 +1,7 @@
 // Reads one side of an equation, such as "y'' + 4y" or "3 sin(2t) u(t - pi)".
 import big { Integer }
 import scan { Scanner }
+import ./brackets
 import ./field { Field }
 import ./linear { Function, Linear, Mistake }
 import ./number { Number }
@@ -54,7 +55,8 @@ fn parse_factor(edit input: Scanner, unknown: Str) -> Linear {
   var base = parse_atom(edit input, unknown)
 
   // A switch at 0 counts inside a primed bracket. Anywhere else, it has already happened.
-  if not base.known.onset.is_zero() and find_enclosing_prime(input.rest) is none {
+  if not base.known.onset.is_zero()
+      and brackets.find_enclosing_prime(input.text, input.offset()) is none {
     base.known.forget_onset()
   }
 
@@ -145,8 +147,8 @@ fn find_next_bracket_prime(input: Scanner, skipped: AsciiSet) -> Size? {
   ahead.skip_while(skipped)
   if ahead.peek_byte() != '(' { return none }
 
-  at = ahead.offset() + first_bracket(ahead.rest).size + 1
-  if input.text.get(at) == '\'' { at } else { none }
+  closing = try brackets.find_closing(input.text, ahead.offset())
+  if input.text.get(closing + 1) == '\'' { closing + 1 } else { none }
 }
 
 // Reads the bracket that follows delta. Whatever is wrong in it, the message names the impulse.
@@ -183,11 +185,8 @@ fn parse_euler(edit input: Scanner, unknown: Str) -> Linear {
 // Reads what follows the unknown's letter: its primes, and perhaps "(t)".
 fn parse_derivative(edit input: Scanner, unknown: Str) -> Linear {
   // This looks ahead, so that (t y)' is refused for its prime, and so is (y - y)'.
-  if find_enclosing_prime(input.rest) is some(ahead) {
-    fail Mistake {
-      at: input.offset() + ahead,
-      message: "a bracket with {unknown} in it can't have a prime",
-    }
+  if brackets.find_enclosing_prime(input.text, input.offset()) is some(prime) {
+    fail Mistake { at: prime, message: "a bracket with {unknown} in it can't have a prime" }
   }
 
   order = input.eat_while("'").size
@@ -200,7 +199,8 @@ fn parse_derivative(edit input: Scanner, unknown: Str) -> Linear {
 
   at = input.offset()
   if not input.eat("(t)") and input.peek_byte() == '(' {
-    if first_bracket(input.rest).contains(Function.delta.written) {
+    end = brackets.find_closing(input.text, at) else input.text.size
+    if input.text[at..end].contains(Function.delta.written) {
       fail Mistake { at, message: "an impulse can't be in the unknown's brackets, or multiply it" }
     }
 
@@ -215,34 +215,6 @@ fn parse_derivative(edit input: Scanner, unknown: Str) -> Linear {
   }
 
   linear.derivative(order)
-}
-
-// Finds the first prime that's on a bracket which opened before this text.
-fn find_enclosing_prime(text: Str) -> Size? {
-  if not text.contains(")'") { return none }  // This is much quicker than counting brackets.
-
-  var depth = 0
-  for at, byte in text.bytes {
-    match byte {
-      '(' => depth += 1
-      ')' if depth > 0 => depth -= 1
-      ')' if text.get(at + 1) == '\'' => return at + 1
-      else => {}
-    }
-  }
-
-  none
-}
-
-// Takes a text that begins with a bracket, and returns it up to where that closes.
-fn first_bracket(text: Str) -> Str {
-  var depth = 0
-  for at, byte in text.bytes {
-    if byte == '(' { depth += 1 } else if byte == ')' { depth -= 1 }
-    if depth == 0 { return text[..at] }
-  }
-
-  text
 }
 
 // If the unknown is E, then 1E-3 may be 0.001 as well as E - 3.

@@ -1,5 +1,6 @@
 // An equation with its starting values, and how to read them.
 import scan { Scanner }
+import ./brackets
 import ./cancelling { comes_to_zero }
 import ./expression
 import ./linear { Function, Linear, Mistake }
@@ -87,10 +88,10 @@ fn refuse_primed_impulse(text: Str) {
 
 // Returns true for a text that ends with delta, delta(...), or a bracket that has an impulse in it.
 fn ends_with_impulse(text: Str) -> Bool {
-  var start = text.size, depth = 0
-  while start > 0 and (depth > 0 or (start == text.size and text.ends_with(")"))) {
-    start -= 1
-    if text[start] == ')' { depth += 1 } else if text[start] == '(' { depth -= 1 }
+  start = if text.ends_with(")") {
+    brackets.find_opening(text, text.size - 1) else 0
+  } else {
+    text.size
   }
 
   delta = Function.delta.written
