@@ -4,13 +4,12 @@ import scan { Scanner }
 import ./brackets
 import ./field { Field }
 import ./linear { Function, Linear, Mistake }
+import ./misplaced
 import ./number { Number }
 import ./rational { Rational }
 
 const digits = ascii_set("0123456789")
 const letters = ascii_set_where(c => c is 'a'..='z' | 'A'..='Z')
-const spaces = ascii_set_where(c => c.is_space())
-const signs_and_spaces = ascii_set_where(c => c is '+' | '-' or c.is_space())
 
 // `unknown` is the letter that stands for the function to be found.
 pub fn parse(edit input: Scanner, unknown: Str) -> Linear {
@@ -64,7 +63,7 @@ fn parse_factor(edit input: Scanner, unknown: Str) -> Linear {
 
   is_bracketed = input.skip_to_token() == '('
   at = input.offset()
-  refuse_primed_bracket(input, "an exponent's")
+  misplaced.refuse_primed_bracket(input, "an exponent's")
   exponent = parse_factor(edit input, unknown)
   base.refuse_impulse("in a power", at)
   exponent.refuse_impulse("in a power", at)
@@ -101,7 +100,7 @@ fn parse_atom(edit input: Scanner, unknown: Str) -> Linear {
       }
     }
 
-    refuse_primed_bracket(input, "a function's")
+    misplaced.refuse_primed_bracket(input, "a function's")
     return function.apply(parse_bracketed(edit input, unknown), at)
   }
 
@@ -127,28 +126,6 @@ fn parse_bracketed(edit input: Scanner, unknown: Str) -> Linear {
   if not input.eat_token(")") { fail Mistake { at: input.offset(), message: "expected )" } }
 
   inside
-}
-
-// Fails if what comes next, after any signs, is a bracket with a prime. In sin(t)' or e^(-t)', the
-// prime could be meant for the bracket or for the whole.
-fn refuse_primed_bracket(input: Scanner, owner: Str) {
-  if find_next_bracket_prime(input, signs_and_spaces) is some(at) {
-    fail Mistake {
-      at,
-      message: "a prime can't follow {owner} brackets. Write a derivative as in (sin(t))' or (e^(-t))'",
-    }
-  }
-}
-
-// If what comes next, after any of `skipped`, is a bracket with a prime, returns where the prime
-// is.
-fn find_next_bracket_prime(input: Scanner, skipped: AsciiSet) -> Size? {
-  var ahead = input
-  ahead.skip_while(skipped)
-  if ahead.peek_byte() != '(' { return none }
-
-  closing = try brackets.find_closing(input.text, ahead.offset())
-  if input.text.get(closing + 1) == '\'' { closing + 1 } else { none }
 }
 
 // Reads the bracket that follows delta. Whatever is wrong in it, the message names the impulse.
@@ -184,33 +161,12 @@ fn parse_euler(edit input: Scanner, unknown: Str) -> Linear {
 
 // Reads what follows the unknown's letter: its primes, and perhaps "(t)".
 fn parse_derivative(edit input: Scanner, unknown: Str) -> Linear {
-  // This looks ahead, so that (t y)' is refused for its prime, and so is (y - y)'.
-  if brackets.find_enclosing_prime(input.text, input.offset()) is some(prime) {
-    fail Mistake { at: prime, message: "a bracket with {unknown} in it can't have a prime" }
-  }
-
   order = input.eat_while("'").size
-  if not input.rest.starts_with("(t)") and find_next_bracket_prime(input, spaces) is some(prime) {
-    fail Mistake {
-      at: prime,
-      message: "this prime could be meant for {unknown}. Write a derivative as in {unknown}'(t), or a product as in {unknown}*(2t)'",
-    }
-  }
-
-  at = input.offset()
+  misplaced.refuse_around_unknown(input, unknown)
   if not input.eat("(t)") and input.peek_byte() == '(' {
-    end = brackets.find_closing(input.text, at) else input.text.size
-    if input.text[at..end].contains(Function.delta.written) {
-      fail Mistake { at, message: "an impulse can't be in the unknown's brackets, or multiply it" }
-    }
-
-    fail Mistake { at, message: "in the equation, {unknown} can only be taken at the time t" }
-  }
-
-  if input.peek_byte() == '\'' {
     fail Mistake {
       at: input.offset(),
-      message: "a prime can't follow the unknown's brackets. Write it as in {unknown}'(t)",
+      message: "in the equation, {unknown} can only be taken at the time t",
     }
   }
 

@@ -1,9 +1,9 @@
 // An equation with its starting values, and how to read them.
 import scan { Scanner }
-import ./brackets
 import ./cancelling { comes_to_zero }
 import ./expression
-import ./linear { Function, Linear, Mistake }
+import ./linear { Linear, Mistake }
+import ./misplaced
 import ./number { Number }
 import ./polynomial { Polynomial }
 import ./switched { Switched }
@@ -33,7 +33,9 @@ pub fn parse(equation: Str, conditions: [Text]) -> Problem {
   }
 
   text = in_plain_characters(equation)
-  refuse_primed_impulse(text)
+
+  // This comes before the unknown is found, or the a of delta' could be taken for it.
+  misplaced.refuse_primed_impulse(text) catch mistake { fail located(text, mistake) }
   unknown = find_unknown(text)
   difference = parse_whole(text, input => parse_equation(edit input, unknown))
   if difference.derivatives.degree() < 1 {
@@ -75,27 +77,6 @@ fn in_plain_characters(text: Str) -> Text {
   }
 
   plain
-}
-
-// This comes before the unknown is found, or the a of delta' could be taken for it.
-fn refuse_primed_impulse(text: Str) {
-  for at, byte in text.bytes {
-    if byte == '\'' and ends_with_impulse(text[..at].trim_end()) {
-      fail located(text, Mistake { at, message: "an impulse can't have a prime" })
-    }
-  }
-}
-
-// Returns true for a text that ends with delta, delta(...), or a bracket that has an impulse in it.
-fn ends_with_impulse(text: Str) -> Bool {
-  start = if text.ends_with(")") {
-    brackets.find_opening(text, text.size - 1) else 0
-  } else {
-    text.size
-  }
-
-  delta = Function.delta.written
-  text[..start].trim_end().ends_with(delta) or text[start..].contains(delta)
 }
 
 // The unknown is the letter that has the first prime, apart from those on brackets.
@@ -165,13 +146,7 @@ fn parse_starting_values(conditions: [Text], unknown: Str, order: Int) -> List<N
 
 // Reads "y'(0) = 2", and returns the derivative's order and its value.
 fn parse_condition(edit input: Scanner, unknown: Str) -> (Size, Number) {
-  if input.text.find_bytes(Function.delta.written) is some(at) {
-    fail Mistake { at, message: "an impulse can't be in a starting value" }
-  }
-
-  if input.text.find_bytes(")'") is some(at) {
-    fail Mistake { at: at + 1, message: "a bracket can't have a prime in a starting value" }
-  }
+  misplaced.refuse_in_starting_value(input.text)
 
   example = "expected a starting value, such as {unknown}(0) = 1"
   expect_next(edit input, unknown, example)

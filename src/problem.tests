@@ -1,3 +1,4 @@
+import ./linear { Function }
 import ./notation
 import ./samples { CancellingSum, SampleTerm, signal_of }
 
