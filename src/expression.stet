@@ -3,7 +3,7 @@ import big { Integer }
 import scan { Scanner }
 import ./brackets
 import ./field { Field }
-import ./linear { Function, Linear, Mistake }
+import ./linear { Function, Linear, Mistake, impulse_mistake }
 import ./misplaced
 import ./number { Number }
 import ./rational { Rational }
@@ -131,12 +131,12 @@ fn parse_bracketed(edit input: Scanner, unknown: Str) -> Linear {
 // Reads the bracket that follows delta. Whatever is wrong in it, the message names the impulse.
 fn parse_impulse(edit input: Scanner, unknown: Str, at: Size) -> Linear {
   if input.skip_to_token() != '(' {
-    fail Mistake { at, message: "an impulse needs brackets, as in delta(t - 2)" }
+    fail impulse_mistake(at, "an impulse needs brackets, as in delta(t - 2)")
   }
 
   argument = parse_bracketed(edit input, unknown) catch Mistake(mistake) {
-    if mistake.message.contains("impulse") { fail mistake }
-    fail Mistake { at: mistake.at, message: "in this impulse's bracket, {mistake.message}" }
+    if mistake.names_impulse { fail mistake }
+    fail impulse_mistake(mistake.at, "in this impulse's bracket, {mistake.message}")
   }
 
   Function.delta.apply(argument, at)
@@ -224,9 +224,11 @@ fn unknown_name(edit input: Scanner, unknown: Str) -> Mistake {
   var at = before.size
   while at > 0 and letters.has(before[at - 1]) { at -= 1 }
   _ = input.eat_while(letters)
+  word = input.text_since(at)
   names = Function.all.map(function => function.written).join(", ")
   Mistake {
     at,
-    message: "\"{input.text_since(at)}\" isn't known. Use numbers, and {unknown}, t, e, pi, {names}",
+    message: "\"{word}\" isn't known. Use numbers, and {unknown}, t, e, pi, {names}",
+    names_impulse: word.contains("impulse"),  // The message quotes the word.
   }
 }

@@ -48,7 +48,7 @@ test "an impulse is scaled by its bracket, and takes the steps that are on at it
 test "a mistake is located" {
   expect read("1 + e^-2t") fails Mistake { at: 6, .. }
   expect read("1 + sin 2t") fails Mistake { at: 4, .. }
-  expect read("1 + (2") fails Mistake { at: 6, message: "expected )" }
+  expect read("1 + (2") fails Mistake { at: 6, message: "expected )", .. }
   expect read("1 + ") fails Mistake { at: 4, .. }
   expect read("y(t - 1)") fails Mistake { at: 1, .. }
   expect read("2 tan(t)") fails Mistake { at: 2, .. }
@@ -115,6 +115,7 @@ test "a power of a power that's too large to count is refused" {
   expect read("(((((t^1000)^1000)^1000)^1000)^1000)^1000") fails Mistake {
     at: 37,
     message: "this exponent is too large",
+    ..,
   }
 
   half = "((((((t^256)^256)^256)^256)^256)^256)^200"

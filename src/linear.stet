@@ -15,7 +15,12 @@ pub data Linear {
 }
 
 // `at` is a byte offset in the text that's being read.
-pub data Mistake { at: Size, message: Text }
+pub data Mistake { at: Size, message: Text, names_impulse: Bool = false }
+
+// A message that names an impulse is made here, so that the reader doesn't name it again.
+pub fn impulse_mistake(at: Size, message: Str) -> Mistake {
+  Mistake { at, message, names_impulse: true }
+}
 
 // A name that begins with another comes before it, so that they can be tried in order.
 pub table Function | written: Str {
@@ -111,7 +116,7 @@ pub fn Linear.differentiated(self, at: Size) -> Linear {
   require @derivatives.is_zero()
 
   if @has_impulse {
-    fail Mistake { at, message: "the derivative of a jump is an impulse, which can't have a prime" }
+    fail impulse_mistake(at, "the derivative of a jump is an impulse, which can't have a prime")
   }
 
   known = @known.derivative()
@@ -121,7 +126,7 @@ pub fn Linear.differentiated(self, at: Size) -> Linear {
 pub fn Linear.to_number(self) -> Number? { (try @to_signal()).to_number() }
 
 pub fn Linear.refuse_impulse(self, place: Str, at: Size) {
-  if @has_impulse { fail Mistake { at, message: "an impulse can't be {place}" } }
+  if @has_impulse { fail impulse_mistake(at, "an impulse can't be {place}") }
 }
 
 pub fn Function.apply(self, argument: Linear, at: Size) -> Linear {
@@ -180,10 +185,10 @@ fn unit_impulse(argument: Linear, at: Size) -> Linear {
     }
   }
 
-  fail Mistake {
+  fail impulse_mistake(
     at,
-    message: "an impulse's bracket must be kt - b, with k not zero, as in delta(t - 2)",
-  }
+    "an impulse's bracket must be kt - b, with k not zero, as in delta(t - 2)",
+  )
 }
 
 fn root_of(argument: Linear, at: Size) -> Linear {

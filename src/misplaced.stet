@@ -2,7 +2,7 @@
 // reader asks here before it reads on. linear.stet refuses those that depend on what a part means.
 import scan { Scanner }
 import ./brackets
-import ./linear { Function, Mistake }
+import ./linear { Function, Mistake, impulse_mistake }
 
 const delta = Function.delta.written
 const spaces = ascii_set_where(c => c.is_space())
@@ -12,14 +12,14 @@ const signs_and_spaces = ascii_set_where(c => c is '+' | '-' or c.is_space())
 pub fn refuse_primed_impulse(equation: Str) {
   for at, byte in equation.bytes {
     if byte == '\'' and ends_with_impulse(equation[..at].trim_end()) {
-      fail Mistake { at, message: "an impulse can't have a prime" }
+      fail impulse_mistake(at, "an impulse can't have a prime")
     }
   }
 }
 
 pub fn refuse_in_starting_value(text: Str) {
   if text.find_bytes(delta) is some(at) {
-    fail Mistake { at, message: "an impulse can't be in a starting value" }
+    fail impulse_mistake(at, "an impulse can't be in a starting value")
   }
 
   if text.find_bytes(")'") is some(at) {
@@ -59,7 +59,7 @@ pub fn refuse_around_unknown(input: Scanner, unknown: Str) {
     at = input.offset()
     end = brackets.find_closing(input.text, at) else input.text.size
     if input.text[at..end].contains(delta) {
-      fail Mistake { at, message: "an impulse can't be in the unknown's brackets, or multiply it" }
+      fail impulse_mistake(at, "an impulse can't be in the unknown's brackets, or multiply it")
     }
   }
 }
