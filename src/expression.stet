@@ -1,6 +1,8 @@
-// Reads one side of an equation, such as "y'' + 4y" or "3 sin(2t) u(t - pi)".
+// Reads one side of an equation, such as "y'' + 4y" or "3 sin(2t) u(t - pi)". The rules on what's
+// refused along the way are in ambiguous.stet, misplaced.stet and linear.stet.
 import big { Integer }
 import scan { Scanner }
+import ./ambiguous
 import ./brackets
 import ./field { Field }
 import ./linear { Function, Linear, Mistake, impulse_mistake }
@@ -69,12 +71,8 @@ fn parse_factor(edit input: Scanner, unknown: Str) -> Linear {
   exponent.refuse_impulse("in a power", at)
   if base != linear.euler() { return base.pow(exponent, at) }
 
-  // Read strictly, e^-2t is a multiple of t and e^-t/2 is half of e^-t, which may not be meant.
-  next = input.skip_to_token()
-  is_multiplied = next == '*' or is_factor_next(edit input)
-  may_go_on = next == '/' or (is_multiplied and exponent.to_number() is not none)
-  if not is_bracketed and may_go_on {
-    fail Mistake { at, message: "put this exponent in brackets, as in e^(-2t)" }
+  if not is_bracketed {
+    ambiguous.refuse(:bare_exponent(exponent.to_number() is not none), input, unknown, at)
   }
 
   Function.exp.apply(exponent, at)
@@ -142,20 +140,10 @@ fn parse_impulse(edit input: Scanner, unknown: Str, at: Size) -> Linear {
   Function.delta.apply(argument, at)
 }
 
-// A pasted exponential loses its superscript, so 3e-t may be 3e^(-t) as well as 3e - t.
 fn parse_euler(edit input: Scanner, unknown: Str) -> Linear {
   at = input.offset()
   _ = input.eat("e")
-
-  // If another letter follows, this is a word that isn't known, such as erf.
-  names = Function.all.map(function => function.written) + ["pi", "t", "e", unknown]
-  if input.peek_byte() is some('+' | '-' | '(') or names.any(name => input.rest.starts_with(name)) {
-    fail Mistake {
-      at,
-      message: "this e is ambiguous. Write an exponential as in 3e^(-t), or the constant as in 3e - t or e*t",
-    }
-  }
-
+  ambiguous.refuse(:constant_e, input, unknown, at)
   linear.euler()
 }
 
@@ -173,21 +161,8 @@ fn parse_derivative(edit input: Scanner, unknown: Str) -> Linear {
   linear.derivative(order)
 }
 
-// If the unknown is E, then 1E-3 may be 0.001 as well as E - 3.
-fn parse_number(edit input: Scanner, unknown: Str) -> Linear {
-  value = parse_decimal(edit input)
-  if unknown == "E" and input.rest.bytes is ['E', '+' | '-', '0'..='9', ..] {
-    fail Mistake {
-      at: input.offset(),
-      message: "this E is ambiguous. Write a number as in 1e-3, or a multiple of E as in 1E - 3",
-    }
-  }
-
-  linear.of_number(value)
-}
-
 // Reads a number such as 12, 0.25 or 4.7e-6, exactly.
-fn parse_decimal(edit input: Scanner) -> Number {
+fn parse_number(edit input: Scanner, unknown: Str) -> Linear {
   at = input.offset()
   whole = input.eat_while(digits)
   fraction = if input.eat(".") { input.eat_while(digits) } else { "" }
@@ -195,26 +170,28 @@ fn parse_decimal(edit input: Scanner) -> Number {
   value = Integer.parse_decimal(written, written.size)
     else fail Mistake { at, message: "expected a digit" }
 
-  var scale = Rational.whole(1), ahead = input
-  if ahead.eat("e") {
-    is_negative = not ahead.eat("+") and ahead.eat("-")
-    exponent = ahead.eat_while(digits)
-    if not exponent.is_empty() {
-      if ahead.peek_byte() is some('t' | '(') {
-        fail Mistake {
-          at: input.offset(),
-          message: "this e is ambiguous. Write an exponential as in 5e^(-2t), or a multiple as in 5e-2 t or 5e-2*t",
-        }
-      }
+  scale = parse_scale(edit input, unknown, at)
+  ambiguous.refuse(:number_before_capital_e, input, unknown, input.offset())
+  linear.of_number(
+    Number.of(Rational.of_integer(value).mul(scale).div(power_of_ten(fraction.size)))
+  )
+}
 
-      places = exponent.to_int() else fail linear.exponent_too_large(at)
-      scale = power_of_ten(Size.of(places) else fail linear.exponent_too_large(at))
-      if is_negative { scale = scale.inverse() }
-      input = ahead
-    }
-  }
+// Reads the e-6 of 4.7e-6, or returns 1 if there's no such part. `at` is where the number began.
+fn parse_scale(edit input: Scanner, unknown: Str, at: Size) -> Rational {
+  var ahead = input
+  if not ahead.eat("e") { return Rational.whole(1) }
 
-  Number.of(Rational.of_integer(value).mul(scale).div(power_of_ten(fraction.size)))
+  is_negative = not ahead.eat("+") and ahead.eat("-")
+  exponent = ahead.eat_while(digits)
+  if exponent.is_empty() { return Rational.whole(1) }
+
+  ambiguous.refuse(:number_with_e, ahead, unknown, input.offset())
+  input = ahead
+
+  places = exponent.to_int() else fail linear.exponent_too_large(at)
+  scale = power_of_ten(Size.of(places) else fail linear.exponent_too_large(at))
+  if is_negative { scale.inverse() } else { scale }
 }
 
 fn power_of_ten(places: Size) -> Rational { Rational.of_integer(Integer.from_int(10).pow(places)) }

@@ -169,7 +169,8 @@ test "what only looks like an ambiguous form is read as it stands" {
 // What an expression ends with, as far as the rules on ambiguous forms care.
 type Ending = constant_e | number_with_e | bare_exponent | other
 
-// README.md's three rules. `rest` is all that follows the ending.
+// The first three of README.md's four ambiguous forms. The fourth needs E as the unknown, and is in
+// problem.tests. `rest` is all that follows the ending.
 fn is_ambiguous(ending: Ending, rest: Str) -> Bool {
   match ending {
     :constant_e => rest[0] is '+' | '-' | '(' or rest[0].is_letter()
