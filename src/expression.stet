@@ -47,22 +47,30 @@ fn is_factor_next(edit input: Scanner) -> Bool {
   input.skip_to_token() is some(next) and (next == '(' or next.is_letter())
 }
 
+// A factor is any signs, then a base, and perhaps an exponent.
 fn parse_factor(edit input: Scanner, unknown: Str) -> Linear {
   max_depth 200
 
   if input.eat_token("-") { return parse_factor(edit input, unknown).neg() }
   if input.eat_token("+") { return parse_factor(edit input, unknown) }
 
-  var base = parse_atom(edit input, unknown)
+  base = parse_base(edit input, unknown)
+  if input.eat_token("^") { parse_power(edit input, unknown, base) } else { base }
+}
 
-  // A switch at 0 counts inside a primed bracket. Anywhere else, it has already happened.
+// A switch at 0 counts inside a primed bracket. Anywhere else, it has already happened.
+fn parse_base(edit input: Scanner, unknown: Str) -> Linear {
+  var base = parse_atom(edit input, unknown)
   if not base.known.onset.is_zero()
       and brackets.find_enclosing_prime(input.text, input.offset()) is none {
     base.known.forget_onset()
   }
 
-  if not input.eat_token("^") { return base }
+  base
+}
 
+// Reads the exponent that follows a ^, and returns the base to that power.
+fn parse_power(edit input: Scanner, unknown: Str, base: Linear) -> Linear {
   is_bracketed = input.skip_to_token() == '('
   at = input.offset()
   misplaced.refuse_primed_bracket(input, "an exponent's")
