@@ -33,26 +33,26 @@ test "an answer with a stretch too few or too many fails" {
 }
 
 // The problem is 2y'' + 2y = 6 delta(t - time), from y(0) = 1 and y'(0) = 0.
-fn accepts_after_blow(time: Str, formulas: [Str]) -> Bool {
+fn accepts_after_impulse(time: Str, formulas: [Str]) -> Bool {
   spring = problem.parse("2y'' + 2y = 0", ["y(0) = 1, y'(0) = 0"])
   is_answer(samples.struck(spring, time, "6"), formulas.map(text => samples.formula(text)))
 }
 
 test "at an impulse, the slope has to jump by the strength over the leading coefficient" {
   size = each("3", "0", "6", "12", "-3", "3 + 1e-30")
-  expect accepts_after_blow("pi", ["cos(t)", "cos(t) + ({size}) sin(t - pi)"]) == (size == "3")
-  expect accepts_after_blow("0", ["cos(t) + ({size}) sin(t)"]) == (size == "3")
+  expect accepts_after_impulse("pi", ["cos(t)", "cos(t) + ({size}) sin(t - pi)"]) == (size == "3")
+  expect accepts_after_impulse("0", ["cos(t) + ({size}) sin(t)"]) == (size == "3")
 }
 
 test "at an impulse, the value may not jump, with the slope or in its place" {
   slope = each("3", "0")
-  expect not accepts_after_blow("pi", ["cos(t)", "-2cos(t) + {slope} sin(t - pi)"])
-  expect not accepts_after_blow("0", ["4cos(t) + {slope} sin(t)"])
+  expect not accepts_after_impulse("pi", ["cos(t)", "-2cos(t) + {slope} sin(t - pi)"])
+  expect not accepts_after_impulse("0", ["4cos(t) + {slope} sin(t)"])
 }
 
 test "an answer that misses an impulse, or takes it early, fails" {
-  expect not accepts_after_blow("pi", ["cos(t)"])
-  expect not accepts_after_blow("pi", ["cos(t) - 3sin(t)", "cos(t) - 3sin(t)"])
+  expect not accepts_after_impulse("pi", ["cos(t)"])
+  expect not accepts_after_impulse("pi", ["cos(t) - 3sin(t)", "cos(t) - 3sin(t)"])
 }
 
 test "an impulse of zero strength allows no jump" {
@@ -86,10 +86,10 @@ test "a jolt to any derivative, at the start or at any switch, fails" (sample: S
 
 test "a jolt to any derivative, at any impulse, fails" (
   sample: SampleProblem,
-  blows: SamplePieces,
+  impulses: SamplePieces,
 ) {
   set_time_limit(120s)
-  expect_jolts_to_fail(sample.with_impulses(blows))
+  expect_jolts_to_fail(sample.with_impulses(impulses))
 }
 
 // A jolted answer still satisfies the equation everywhere, and is wrong in one value at one moment.

@@ -307,8 +307,8 @@ test "a primed bracket is read just as it would be if all of it came later" (ter
 
   (some(now), some(later)) = (prompt, delayed) else return
   one = Number.whole(1)
-  expect now.known.impulses.map(blow => (blow.time.add(one), blow.strength()))
-    == later.known.impulses.map(blow => (blow.time, blow.strength()))
+  expect now.known.impulses.map(impulse => (impulse.time.add(one), impulse.strength()))
+    == later.known.impulses.map(impulse => (impulse.time, impulse.strength()))
   for time in [Number.whole(0), one] {
     expect now.known.formula_from(time) == later.known.formula_from(time.add(one)).advanced(one)
   }

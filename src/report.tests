@@ -43,7 +43,7 @@ test "after step 2, an impulse of zero strength changes nothing" {
   expect opening.ends_with(" = 0\n  F(s) = e^(-s)/s\n") and not opening.contains("just before")
 }
 
-test "blows that are timed to the swing aren't resonance" {
+test "impulses that are timed to the swing aren't resonance" {
   spring = problem.parse("y'' + y = 0", ["y(0) = 0, y'(0) = 0"])
   working = working_for(struck(struck(struck(spring, "0", "1"), "2pi", "1"), "4pi", "cos(t)"))
   expect working.contains("None: no exponent of the input is a root of the system.")

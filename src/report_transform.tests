@@ -9,10 +9,10 @@ test "the problem as it's stated can be typed back in" (sample: SampleProblem, d
 
 test "a problem with impulses can be typed back in as it's stated" (
   sample: SampleProblem,
-  blows: SamplePieces,
+  impulses: SamplePieces,
   divisor: Angle,
 ) {
-  expect_to_read_back(sample.with_impulses(blows), divisor)
+  expect_to_read_back(sample.with_impulses(impulses), divisor)
 }
 
 fn expect_to_read_back(whole: Problem, divisor: Angle) {

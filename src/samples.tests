@@ -153,11 +153,11 @@ pub fn SampleProblem.exact(self) -> Problem {
   Problem { unknown: "y", characteristic, input, starting_values }
 }
 
-// Each of `blows` adds an impulse at its time, with its term as the factor.
-pub fn SampleProblem.with_impulses(self, blows: [SamplePiece]) -> Problem {
+// Each of `impulses` adds an impulse at its time, with its term as the factor.
+pub fn SampleProblem.with_impulses(self, impulses: [SamplePiece]) -> Problem {
   var given = @exact()
-  for blow in blows {
-    given.input = given.input.add(switched.impulse(blow.time(), signal_of([blow.term])))
+  for each in impulses {
+    given.input = given.input.add(switched.impulse(each.time(), signal_of([each.term])))
   }
 
   given

@@ -92,10 +92,10 @@ test "an impulse can bring in a denominator that can't be split, or cancel one" 
 
 test "every system of linear and quadratic factors is solved with impulses" (
   sample: SampleProblem,
-  blows: SamplePieces,
+  impulses: SamplePieces,
 ) {
   set_time_limit(120s)
-  expect solve(sample.with_impulses(blows)).outcome is :solved(_)
+  expect solve(sample.with_impulses(impulses)).outcome is :solved(_)
 }
 
 table Start | written: Str {

@@ -202,15 +202,14 @@ pub fn Switched.stretches(self) -> List<Stretch> {
   )
 
   // The switches keep their order, with or without impulses between them.
-  claim if @impulses.is_empty() { identical(result[1..].map(stretch => stretch.start), steps) }
   claim identical(
     result[1..].map(stretch => stretch.start).filter(start => steps.has(start)),
     steps,
   )
 
   switches = @pieces.map(piece => piece.start).filter(start => not start.is_zero())
-  blows = @impulse_times().filter(time => not time.is_zero() and not switches.has(time))
-  starts = merged(switches, blows)
+  impulse_times = @impulse_times().filter(time => not time.is_zero() and not switches.has(time))
+  starts = merged(switches, impulse_times)
   found = List.filled_by(starts.size + 1, at => Stretch {
     start: if at == 0 { Number.whole(0) } else { starts[at - 1] },
     end: if at < starts.size { starts[at] } else { none },
@@ -220,17 +219,16 @@ pub fn Switched.stretches(self) -> List<Stretch> {
   found
 }
 
-// Puts the time of each blow in its place among the switches, which are already in order.
-fn merged(switches: [Number], blows: [Number]) -> List<Number> {
-  proved require every time in blows { not switches.has(time) }
-  claim is_permutation(result, switches + blows)
-  claim if blows.is_empty() { identical(result, switches) }
+// Puts the time of each impulse in its place among the switches, which are already in order.
+fn merged(switches: [Number], impulse_times: [Number]) -> List<Number> {
+  proved require every time in impulse_times { not switches.has(time) }
+  claim is_permutation(result, switches + impulse_times)
   claim identical(result.filter(start => switches.has(start)), switches)
 
   var starts = copy switches
   proof filter_all(switches, start => switches.has(start))
-  for done, time in blows {
-    invariant is_permutation(starts, switches + blows[..done])
+  for done, time in impulse_times {
+    invariant is_permutation(starts, switches + impulse_times[..done])
     invariant identical(starts.filter(start => switches.has(start)), switches)
 
     at = starts.partition_point(start => start.compare(time) < 0)

@@ -37,41 +37,44 @@ test "stretches run from 0, in order, and skip a switch that cancels" {
 }
 
 // Here a step's height is an impulse's strength.
-fn of_blows(blows: [Step]) -> Switched {
+fn of_impulses(impulses: [Step]) -> Switched {
   var total = zero()
-  for blow in blows {
-    total = total.add(impulse(Number.whole(blow.start), signal.constant(Number.whole(blow.height))))
+  for each in impulses {
+    total = total.add(impulse(Number.whole(each.start), signal.constant(Number.whole(each.height))))
   }
 
   total
 }
 
-fn strength_at(blows: [Step], time: Int) -> Int {
-  blows.filter(blow => blow.start == time).sum(blow => blow.height)
+fn strength_at(impulses: [Step], time: Int) -> Int {
+  impulses.filter(each => each.start == time).sum(each => each.height)
 }
 
 test "impulses add up, and take the height of the steps that are on" (
-  blows: [Step],
+  impulses: [Step],
   steps: [Step],
 ) {
   expected = [0, 1, 2].filter_map(time => {
-    strength = Number.whole(strength_at(blows, time) * height_at(steps, time))
+    strength = Number.whole(strength_at(impulses, time) * height_at(steps, time))
     if strength.is_zero() { return none }
     Impulse { time: Number.whole(time), factor: signal.constant(strength) }
   })
 
-  product = of_blows(blows).mul(of_steps(steps))
+  product = of_impulses(impulses).mul(of_steps(steps))
   expect product.impulses == expected and product.pieces.is_empty()
-  expect of_steps(steps).mul(of_blows(blows)) == product
+  expect of_steps(steps).mul(of_impulses(impulses)) == product
   expect product.add(product.neg()).is_zero()
 }
 
-test "a stretch begins just where there's a switch or an impulse" (blows: [Step], steps: [Step]) {
+test "a stretch begins just where there's a switch or an impulse" (
+  impulses: [Step],
+  steps: [Step],
+) {
   expected = [0, 1, 2].filter(time => {
-    time == 0 or strength_at(blows, time) != 0 or strength_at(steps, time) != 0
+    time == 0 or strength_at(impulses, time) != 0 or strength_at(steps, time) != 0
   })
 
-  starts = of_blows(blows).add(of_steps(steps)).stretches().map(stretch => stretch.start)
+  starts = of_impulses(impulses).add(of_steps(steps)).stretches().map(stretch => stretch.start)
   expect starts == expected.map(time => Number.whole(time))
 }
 
@@ -84,7 +87,7 @@ test "an impulse whose factor is zero at its time begins no stretch" {
 }
 
 test "the derivative of steps is an impulse for each one at 0 or later" (steps: [Step]) {
-  expect of_steps(steps).derivative() == of_blows(steps.filter(step => step.start >= 0))
+  expect of_steps(steps).derivative() == of_impulses(steps.filter(step => step.start >= 0))
 }
 
 test "a piece that starts from zero has no impulse in its derivative" {
@@ -124,6 +127,6 @@ test "a derivative and its impulses integrate to the change since just before 0"
     area += area_from(slope.formula_from(Number.whole(start)), start)
   }
 
-  for blow in slope.impulses { area += value_of(blow.strength(), 0.0) }
+  for each in slope.impulses { area += value_of(each.strength(), 0.0) }
   expect is_close(area, change)
 }

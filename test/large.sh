@@ -46,7 +46,7 @@ grep -qF 'y keeps oscillating' out
   "$(at_rest 2)" > out
 grep -qF 'y settles at 100000000000000/314159265358979.' out
 
-# Sixty blows that are timed to the swing, and so aren't resonance.
+# Sixty impulses that are timed to the swing, and so aren't resonance.
 input="delta(t)"
 for k in $(seq 59); do input="$input + delta(t - 2pi*$k)"; done
 "$PROGRAM" "y'' + y = $input" "$(at_rest 2)" > out

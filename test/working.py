@@ -22,7 +22,7 @@ TIMES = [0.3, 0.6, 0.9, 1.2, 1.5, 1.9]  # One on each possible stretch.
 BUILT_IN = {
     "sin": math.sin, "cos": math.cos, "sinh": math.sinh, "cosh": math.cosh, "sqrt": math.sqrt,
     "u": lambda x: float(x >= 0), "ramp": lambda x: max(x, 0), "pi": math.pi, "e": math.e, "i": 1j,
-    "delta": lambda _: 0,  # An impulse is zero between blows. `strengths_in` finds the blows.
+    "delta": lambda _: 0,  # An impulse is zero at any other time. `strengths_in` finds its strength.
 }
 STEPS = ["Transform the derivatives", "Transform the input", "Solve for Y(s)", "Look for resonance"]
 INVERSE_STEPS = ["Split into partial fractions", "Convert each fraction back"]
@@ -77,7 +77,7 @@ def strengths_in(text):
     return {time: strength(time) if "delta" in text else 0 for time in [0, *SWITCHES.values()]}
 
 
-def blows_in(text):
+def impulse_times(text):
     """Returns the times of the impulses that have some strength, in order."""
     return sorted(time for time, strength in strengths_in(text).items() if abs(strength) > 1e-9)
 
@@ -214,13 +214,13 @@ def check_complete(working, order, source):
     plain = "which is the input\n" + "".join(values)
     struck = "which is the input after the impulse\n" + "".join(values[:-1]) + jump
 
-    # A stretch begins at 0, at each switch that step 2 names and at each blow, and nowhere else.
-    blows = blows_in(source)
+    # A stretch begins at 0, at each switch that step 2 names and at each impulse, and nowhere else.
+    impulses = impulse_times(source)
     switches = [eval(compiled(text), BUILT_IN) for text in re.findall(r"After the switch at t = (.*), work", working)]
-    starts = sorted({0, *switches, *blows})
+    starts = sorted({0, *switches, *impulses})
     assert [bounds_of(stretch)[0] for stretch in stretches] == starts, stretches
     blocks = [
-        f"  For {re.escape(stretch)}:\n{derivatives}    .*, {struck if start in blows else plain}"
+        f"  For {re.escape(stretch)}:\n{derivatives}    .*, {struck if start in impulses else plain}"
         for stretch, start in zip(stretches, starts)
     ]
     assert re.fullmatch("".join(blocks), section_of(working, "Check"))
@@ -268,7 +268,7 @@ def check_working(working, coefficients, source, start):
     force = function(source, "t", names)
     strengths = strengths_in(source)
     states = runge_kutta(coefficients, force, strengths, start)
-    assert section_of(working, STEPS[0]).endswith(f"  {BEFORE_IMPULSE}\n") == (0 in blows_in(source))
+    assert section_of(working, STEPS[0]).endswith(f"  {BEFORE_IMPULSE}\n") == (0 in impulse_times(source))
     at_zero = {"y" + "_" * k: lambda _, v=v: v for k, v in enumerate(start)}
 
     def starting_terms(order):
