@@ -26,7 +26,7 @@ pub fn zero() -> Switched { Switched { pieces: [], impulses: [] } }
 
 pub fn always(value: Signal) -> Switched {
   var single = zero()
-  single.collect(Number.whole(0), value)
+  collect(edit single.pieces, Piece { start: Number.whole(0), signal: value })
   single
 }
 
@@ -35,7 +35,7 @@ pub fn from(start: Number, value: Signal) -> Switched {
   if start.sign() < 0 { return always(value) }
 
   var single = zero()
-  single.collect(start, value)
+  collect(edit single.pieces, Piece { start, signal: value })
   if start.is_zero() { single.onset = value }
   single
 }
@@ -43,7 +43,7 @@ pub fn from(start: Number, value: Signal) -> Switched {
 // An impulse before 0 is dropped.
 pub fn impulse(time: Number, factor: Signal) -> Switched {
   var single = zero()
-  if time.sign() >= 0 { single.collect_impulse(time, factor) }
+  if time.sign() >= 0 { collect(edit single.impulses, Impulse { time, factor }) }
   single
 }
 
@@ -70,8 +70,8 @@ pub fn Switched.without_cancelled_switches(self) -> Switched {
 
 pub fn Switched.add(self, other: Switched) -> Switched {
   var total = copy self
-  for piece in other.pieces { total.collect(piece.start, piece.signal) }
-  for each in other.impulses { total.collect_impulse(each.time, each.factor) }
+  for piece in other.pieces { collect(edit total.pieces, piece) }
+  for each in other.impulses { collect(edit total.impulses, each) }
   total.onset = @onset.add(other.onset)
   total
 }
@@ -84,8 +84,7 @@ pub fn Switched.neg(self) -> Switched {
   }
 }
 
-// The product of two pieces is off until the later one starts. An impulse is multiplied by the
-// formula that's on at its time.
+// The product of two pieces is off until the later one starts.
 pub fn Switched.mul(self, other: Switched) -> Switched {
   require @impulses.is_empty() or other.impulses.is_empty()
 
@@ -93,17 +92,13 @@ pub fn Switched.mul(self, other: Switched) -> Switched {
   for left in @pieces {
     for right in other.pieces {
       later = if left.start.compare(right.start) < 0 { right.start } else { left.start }
-      product.collect(later, left.signal.mul(right.signal))
+      collect(edit product.pieces, Piece { start: later, signal: left.signal.mul(right.signal) })
     }
   }
 
-  for each in @impulses {
-    product.collect_impulse(each.time, each.factor.mul(other.formula_from(each.time)))
-  }
+  for each in @impulses { collect(edit product.impulses, each.times(other)) }
 
-  for each in other.impulses {
-    product.collect_impulse(each.time, each.factor.mul(@formula_from(each.time)))
-  }
+  for each in other.impulses { collect(edit product.impulses, each.times(self)) }
 
   if not @onset.is_zero() or not other.onset.is_zero() {
     before = @formula_before_zero().mul(other.formula_before_zero())
@@ -111,6 +106,11 @@ pub fn Switched.mul(self, other: Switched) -> Switched {
   }
 
   product
+}
+
+// An impulse is multiplied by the formula that's on at its time.
+fn Impulse.times(self, other: Switched) -> Impulse {
+  Impulse { time: @time, factor: @factor.mul(other.formula_from(@time)) }
 }
 
 fn Switched.formula_before_zero(self) -> Signal { @formula_from(Number.whole(0)).sub(@onset) }
@@ -249,26 +249,32 @@ pub fn Switched.formula_from(self, time: Number) -> Signal {
   signal.sum(@pieces[..started].map(piece => piece.signal))
 }
 
-fn Switched.collect(edit self, start: Number, value: Signal) {
-  if value.is_zero() { return }
-
-  at = @pieces.partition_point(piece => piece.start.compare(start) < 0)
-  if at == @pieces.size or @pieces[at].start != start {
-    return @pieces.insert(at, Piece { start, signal: value })
-  }
-
-  @pieces[at].signal = @pieces[at].signal.add(value)
-  if @pieces[at].signal.is_zero() { _ = @pieces.remove(at) }
+// What a piece and an impulse have in common: a time, and the signal that they multiply.
+trait Timed {
+  when(self) -> read Number
+  amount(self) -> read Signal
+  increase(edit self, extra: Signal)
 }
 
-fn Switched.collect_impulse(edit self, time: Number, factor: Signal) {
-  if factor.is_zero() { return }
+Piece is Timed {
+  fn when(self) -> read Number { @start }
+  fn amount(self) -> read Signal { @signal }
+  fn increase(edit self, extra: Signal) { @signal = @signal.add(extra) }
+}
 
-  at = @impulses.partition_point(each => each.time.compare(time) < 0)
-  if at == @impulses.size or @impulses[at].time != time {
-    return @impulses.insert(at, Impulse { time, factor })
-  }
+Impulse is Timed {
+  fn when(self) -> read Number { @time }
+  fn amount(self) -> read Signal { @factor }
+  fn increase(edit self, extra: Signal) { @factor = @factor.add(extra) }
+}
 
-  @impulses[at].factor = @impulses[at].factor.add(factor)
-  if @impulses[at].factor.is_zero() { _ = @impulses.remove(at) }
+// Adds to a list that's in order of time, and merges with what's already at that time.
+fn collect<T: Timed + Owned>(edit list: List<T>, take added: T) {
+  if added.amount().is_zero() { return }
+
+  at = list.partition_point(each => each.when().compare(added.when()) < 0)
+  if at == list.size or list[at].when() != added.when() { return list.insert(at, added) }
+
+  list[at].increase(added.amount())
+  if list[at].amount().is_zero() { _ = list.remove(at) }
 }
