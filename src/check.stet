@@ -210,8 +210,10 @@ fn left_side(problem: Problem, chain: [Signal]) -> Signal {
 
 // The solver uses `formula_from` for this, so the check mustn't: a slip there would change both.
 fn input_from(problem: Problem, time: Number) -> Signal {
-  started = problem.input.pieces.filter(piece => piece.start.compare(time) <= 0)
-  signal.sum(started.map(piece => piece.signal))
+  started = problem.input.switches.filter(
+    piece => not piece.start.is_zero() and piece.start.compare(time) <= 0
+  )
+  signal.sum([problem.input.opening].list() + started.map(piece => piece.signal))
 }
 
 // For the same reason, this doesn't use `Impulse.strength`.

@@ -58,15 +58,14 @@ fn parse_factor(edit input: Scanner, unknown: Str) -> Linear {
   if input.eat_token("^") { parse_power(edit input, unknown, base) } else { base }
 }
 
-// A switch at 0 counts inside a primed bracket. Anywhere else, it has already happened.
+// A switch at 0 counts inside a primed bracket. Anywhere else, it has already happened. Every value
+// is built from bases, so this is the only place that has to know.
 fn parse_base(edit input: Scanner, unknown: Str) -> Linear {
-  var base = parse_atom(edit input, unknown)
-  if not base.known.onset.is_zero()
-      and brackets.find_enclosing_prime(input.text, input.offset()) is none {
-    base.known.forget_onset()
-  }
+  atom = parse_atom(edit input, unknown)
+  if not atom.known.has_switch_at_zero() { return atom }
+  if brackets.find_enclosing_prime(input.text, input.offset()) is not none { return atom }
 
-  base
+  Linear { ..atom, known: atom.known.without_switch_at_zero() }
 }
 
 // Reads the exponent that follows a ^, and returns the base to that power.

@@ -143,7 +143,7 @@ test "powers of t add and multiply exactly, or are refused just when they don't 
     return
   }
 
-  expect value.known.pieces[0].signal.terms[0].shape.power == squared
+  expect value.known.pieces()[0].signal.terms[0].shape.power == squared
 }
 
 test "what only looks like an ambiguous form is read as it stands" {

@@ -63,7 +63,9 @@ pub fn Linear.mul(self, other: Linear, at: Size) -> Linear {
   if other.has_impulse { @refuse_impulse("multiplied by another", at) }
   if not other.is_known() { @refuse_impulse("multiplied by the unknown", at) }
   if not @is_known() { other.refuse_impulse("multiplied by the unknown", at) }
-  if Size.of(@highest_power() + other.highest_power()) is none { fail exponent_too_large(at) }
+  if Size.of(@known.highest_power() + other.known.highest_power()) is none {
+    fail exponent_too_large(at)
+  }
 
   known = @known.mul(other.known)
   has_impulse = @has_impulse or other.has_impulse
@@ -170,9 +172,8 @@ fn unit_step(line: Line, at: Size) -> Linear {
     fail Mistake { at, message: "a switch must depend on t, as in u(t - 2)" }
   }
 
-  one = Number.whole(1)
-  rising = Linear { known: switched.from(line.offset.neg().div(line.slope), signal.constant(one)) }
-  if line.slope.sign() > 0 { rising } else { of_number(one).add(rising.neg()) }
+  rising = Linear { known: switched.step(line.offset.neg().div(line.slope)) }
+  if line.slope.sign() > 0 { rising } else { of_number(Number.whole(1)).add(rising.neg()) }
 }
 
 // delta(kt - b) is an impulse at b/k, of strength 1/|k|.
@@ -200,14 +201,6 @@ fn root_of(argument: Linear, at: Size) -> Linear {
 }
 
 fn Linear.is_known(self) -> Bool { @derivatives.is_zero() }
-
-// Returns the highest power of t in any term.
-fn Linear.highest_power(self) -> Size {
-  in_pieces = @known.pieces.flat_map(piece => piece.signal.terms.map(term => term.shape.power))
-  in_impulses = @known.impulses.flat_map(each => each.factor.terms.map(term => term.shape.power))
-  in_onset = @known.onset.terms.map(term => term.shape.power)
-  (in_pieces + in_impulses + in_onset).max() else 0
-}
 
 fn Linear.to_signal(self) -> Signal? {
   if @is_known() { @known.to_signal() } else { none }

@@ -29,7 +29,7 @@ pub data Place { text: Text, at: Size }
 pub fn parse(equation: Str, conditions: [Text]) -> Problem {
   // The input really changes at each switch, so none makes a stretch for nothing.
   claim if succeeds {
-    every piece in result.input.pieces { piece.start.is_zero() or not comes_to_zero(piece.signal) }
+    every piece in result.input.switches { not comes_to_zero(piece.signal) }
   }
 
   text = in_plain_characters(equation)

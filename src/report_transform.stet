@@ -13,7 +13,7 @@ import ./transform { Drive }
 // Restates the problem, so that the reader can see how it was understood.
 pub fn add_problem(edit out: Page, problem: Problem) {
   out.heading("Problem")
-  pieces = problem.input.pieces.flat_map(piece => {
+  pieces = problem.input.pieces().flat_map(piece => {
     notation.times_signal(notation.step(piece.start), piece.signal)
   })
 
@@ -71,7 +71,7 @@ pub fn add_derivatives(edit out: Page, problem: Problem) {
 pub fn add_input(edit out: Page, problem: Problem, drives: [Drive]) {
   out.step("Transform the input")
   var total = List<Summand>()
-  for piece in problem.input.pieces {
+  for piece in problem.input.pieces() {
     own = drives.filter(drive => drive.delay == piece.start)
     add_rewriting(edit out, piece, own)
     for drive in own {

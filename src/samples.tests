@@ -148,7 +148,6 @@ pub fn SampleProblem.exact(self) -> Problem {
     input = input.add(switched.from(piece.time(), signal_of([piece.term])))
   }
 
-  input.forget_onset()
   starting_values = @starting_values[..characteristic.degree()].map(n => Number.whole(n))
   Problem { unknown: "y", characteristic, input, starting_values }
 }

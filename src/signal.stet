@@ -151,6 +151,9 @@ pub fn Signal.is_unbounded(self) -> Bool {
   })
 }
 
+// Returns the highest power of t in any term.
+pub fn Signal.highest_power(self) -> Size { @terms.map(term => term.shape.power).max() else 0 }
+
 pub fn Signal.has_time(self) -> Bool {
   @terms.any(term => {
     shape = term.shape

@@ -53,7 +53,7 @@ pub fn solve(problem: Problem) -> Working {
   }
 
   system = roots.factorize(problem.characteristic)
-  drives = problem.input.pieces.flat_map(piece => transform.drives_of(piece))
+  drives = problem.input.pieces().flat_map(piece => transform.drives_of(piece))
   reciprocal = problem.characteristic.leading().inverse()
   undivided = right_side(starting_terms, drives, problem.input.impulses)
   parts = cancel_remainders(undivided, system.unsplit)

@@ -1,5 +1,4 @@
-// Signals that switch on partway, and impulses. Only times from 0 onward matter, and what switches
-// at 0.
+// Functions of time whose formula switches, and that may have impulses.
 import ./cancelling { comes_to_zero, without_cancelled }
 import ./field { Field }
 import ./number { Number }
@@ -11,33 +10,42 @@ pub data Piece { start: Number, signal: Signal }
 // Stands for delta(t - time) * factor, where delta is the unit impulse.
 pub data Impulse { time: Number, factor: Signal }
 
-// A sum of pieces and impulses. Each list is in order of time, with no two at one time and none
-// before 0. No signal or factor is zero, though an impulse's strength may be.
+// A function is given by its formula at 0, and by the piece that each switch adds to its formula.
+// A switch at 0 has already been added to `opening`, so it changes nothing from 0 onward. It says
+// what the formula was just before, and so gives the derivative an impulse, as any switch does.
+//
+// Each list is in order of time, with no two at one time and none before 0. No switch's signal or
+// impulse's factor is zero, though an impulse's strength may be.
 pub type Switched {
-  pub readonly pieces: List<Piece>,
+  pub readonly opening: Signal,
+  pub readonly switches: List<Piece>,
   pub readonly impulses: List<Impulse>,
-  pub readonly onset: Signal = signal.zero(),  // the formula from 0, less the one just before
 }
 
 // The times from `start` up to, but not including, `end`. The last stretch has no end.
 pub data Stretch { start: Number, end: Number? }
 
-pub fn zero() -> Switched { Switched { pieces: [], impulses: [] } }
+pub fn zero() -> Switched { always(signal.zero()) }
 
-pub fn always(value: Signal) -> Switched {
+pub fn always(take value: Signal) -> Switched {
+  Switched { opening: value, switches: [], impulses: [] }
+}
+
+// Returns a signal that's off until `start`. If that's 0 or earlier, it was already on.
+pub fn from(start: Number, value: Signal) -> Switched {
+  if start.sign() <= 0 { return always(value) }
+
   var single = zero()
-  collect(edit single.pieces, Piece { start: Number.whole(0), signal: value })
+  collect(edit single.switches, Piece { start, signal: value })
   single
 }
 
-// Returns a signal that's off until `start`.
-pub fn from(start: Number, value: Signal) -> Switched {
-  if start.sign() < 0 { return always(value) }
+// Returns u(t - start). This is the only way to make a switch at 0.
+pub fn step(start: Number) -> Switched {
+  one = signal.constant(Number.whole(1))
+  if not start.is_zero() { return from(start, one) }
 
-  var single = zero()
-  collect(edit single.pieces, Piece { start, signal: value })
-  if start.is_zero() { single.onset = value }
-  single
+  Switched { opening: one, switches: [Piece { start, signal: one }], impulses: [] }
 }
 
 // An impulse before 0 is dropped.
@@ -52,60 +60,91 @@ pub fn Impulse.strength(self) -> Signal { without_cancelled(@factor.at(@time)) }
 
 pub fn Switched.is_zero(self) -> Bool { self == zero() }
 
-// Takes any switch at 0 to have already happened. That changes nothing from 0 onward.
-pub fn Switched.forget_onset(edit self) { @onset = signal.zero() }
+pub fn Switched.has_switch_at_zero(self) -> Bool {
+  @switches is [first, ..] and first.start.is_zero()
+}
 
-// Returns the same function, without any switch after 0 whose terms cancel.
+fn Switched.later_switches(self) -> [Piece] {
+  if @has_switch_at_zero() { @switches[1..] } else { @switches[..] }
+}
+
+// Returns the function that's the same from 0 onward, and had the same formula just before.
+pub fn Switched.without_switch_at_zero(self) -> Switched {
+  Switched { ..self, switches: copy @later_switches() }
+}
+
+// Returns the same function, without any switch whose terms cancel.
 pub fn Switched.without_cancelled_switches(self) -> Switched {
   // Nothing that changes the signal is lost.
-  claim identical(result.impulses, @impulses)
-  claim every piece in @pieces {
-    result.pieces.count_of(piece) > 0 or comes_to_zero(piece.signal)
+  claim identical(result.opening, @opening) and identical(result.impulses, @impulses)
+  claim every piece in @switches {
+    result.switches.count_of(piece) > 0 or comes_to_zero(piece.signal)
   }
 
-  pieces = @pieces.filter(piece => { piece.start.is_zero() or not comes_to_zero(piece.signal) })
+  Switched { ..self, switches: @switches.filter(piece => not comes_to_zero(piece.signal)) }
+}
 
-  Switched { ..self, pieces }
+// Returns the pieces that add up to the function from 0 onward, apart from its impulses.
+pub fn Switched.pieces(self) -> List<Piece> {
+  var pieces = copy @later_switches()
+  collect(edit pieces, Piece { start: Number.whole(0), signal: @opening })
+  pieces
+}
+
+// Returns the highest power of t in any term.
+pub fn Switched.highest_power(self) -> Size {
+  var highest = @opening.highest_power()
+  for piece in @switches { highest = max(highest, piece.signal.highest_power()) }
+  for each in @impulses { highest = max(highest, each.factor.highest_power()) }
+  highest
 }
 
 pub fn Switched.add(self, other: Switched) -> Switched {
-  var total = copy self
-  for piece in other.pieces { collect(edit total.pieces, piece) }
+  var total = Switched { ..copy self, opening: @opening.add(other.opening) }
+  for piece in other.switches { collect(edit total.switches, piece) }
   for each in other.impulses { collect(edit total.impulses, each) }
-  total.onset = @onset.add(other.onset)
   total
 }
 
 pub fn Switched.neg(self) -> Switched {
   Switched {
-    pieces: @pieces.map(piece => Piece { ..piece, signal: piece.signal.neg() }),
+    opening: @opening.neg(),
+    switches: @switches.map(piece => Piece { ..piece, signal: piece.signal.neg() }),
     impulses: @impulses.map(each => Impulse { ..each, factor: each.factor.neg() }),
-    onset: @onset.neg(),
   }
 }
 
-// The product of two pieces is off until the later one starts.
 pub fn Switched.mul(self, other: Switched) -> Switched {
   require @impulses.is_empty() or other.impulses.is_empty()
 
-  var product = zero()
-  for left in @pieces {
-    for right in other.pieces {
-      later = if left.start.compare(right.start) < 0 { right.start } else { left.start }
-      collect(edit product.pieces, Piece { start: later, signal: left.signal.mul(right.signal) })
-    }
+  var product = always(@opening.mul(other.opening))
+  if @has_switch_at_zero() or other.has_switch_at_zero() {
+    change = product.opening.sub(@formula_before_zero().mul(other.formula_before_zero()))
+    collect(edit product.switches, Piece { start: Number.whole(0), signal: change })
+  }
+
+  for right in other.later_switches() {
+    collect(edit product.switches, Piece { start: right.start, signal: @opening.mul(right.signal) })
+  }
+
+  for left in @later_switches() {
+    collect(edit product.switches, Piece {
+      start: left.start,
+      signal: left.signal.mul(other.opening),
+    })
+
+    for right in other.later_switches() { collect(edit product.switches, left.times(right)) }
   }
 
   for each in @impulses { collect(edit product.impulses, each.times(other)) }
-
   for each in other.impulses { collect(edit product.impulses, each.times(self)) }
-
-  if not @onset.is_zero() or not other.onset.is_zero() {
-    before = @formula_before_zero().mul(other.formula_before_zero())
-    product.onset = product.formula_from(Number.whole(0)).sub(before)
-  }
-
   product
+}
+
+// The product of two pieces is off until the later one starts.
+fn Piece.times(self, other: Piece) -> Piece {
+  later = if @start.compare(other.start) < 0 { other.start } else { @start }
+  Piece { start: later, signal: @signal.mul(other.signal) }
 }
 
 // An impulse is multiplied by the formula that's on at its time.
@@ -113,75 +152,54 @@ fn Impulse.times(self, other: Switched) -> Impulse {
   Impulse { time: @time, factor: @factor.mul(other.formula_from(@time)) }
 }
 
-fn Switched.formula_before_zero(self) -> Signal { @formula_from(Number.whole(0)).sub(@onset) }
+fn Switched.formula_before_zero(self) -> Signal {
+  if @has_switch_at_zero() { @opening.sub(@switches[0].signal) } else { @opening }
+}
 
-// What switches on, at 0 or later, makes the sum jump by its value there, which gives an impulse.
+// Each switch makes the function jump by its piece's value there, which gives an impulse.
 pub fn Switched.derivative(self) -> Switched {
   require @impulses.is_empty()
 
-  // Every piece is differentiated, and keeps its start. No other piece is made up.
-  claim every piece in @pieces {
+  // Every formula is differentiated, and keeps its start. No other piece is made up.
+  claim identical(result.opening, @opening.derivative())
+  claim every piece in @switches {
     slope = piece.signal.derivative()
-    slope.is_zero() or result.pieces.count_of(Piece { start: piece.start, signal: slope }) > 0
+    slope.is_zero() or result.switches.count_of(Piece { start: piece.start, signal: slope }) > 0
   }
 
-  claim every made in result.pieces {
-    any piece in @pieces {
+  claim every made in result.switches {
+    any piece in @switches {
       identical(made.start, piece.start) and identical(made.signal, piece.signal.derivative())
     }
   }
 
-  // What switches on at 0 is differentiated too, so a kink there is a jump in the derivative.
-  claim identical(result.onset, @onset.derivative())
-
   // No jump is lost, at 0 or later.
-  claim @jump_at_zero().is_zero()
-    or result.impulses.count_of(Impulse { time: Number.whole(0), factor: @jump_at_zero() }) > 0
-
-  claim every piece in @pieces {
-    piece.start.is_zero()
-      or piece.jump().is_zero()
+  claim every piece in @switches {
+    piece.jump().is_zero()
       or result.impulses.count_of(Impulse { time: piece.start, factor: piece.jump() }) > 0
   }
 
   // Nothing is struck where the signal carries straight on, as it does at 0 if it was already on.
   claim every made in result.impulses {
-    not made.factor.is_zero()
-      and (identical(made, Impulse { time: Number.whole(0), factor: @jump_at_zero() })
-        or (not made.time.is_zero() and any piece in @pieces {
-          identical(made.time, piece.start) and identical(made.factor, piece.jump())
-        }))
+    not made.factor.is_zero() and any piece in @switches {
+      identical(made.time, piece.start) and identical(made.factor, piece.jump())
+    }
   }
 
-  slopes = @pieces.map(piece => Piece { ..piece, signal: piece.signal.derivative() })
-  var impulses = @pieces
-    .filter(piece => not piece.start.is_zero())
-    .map(piece => Impulse { time: piece.start, factor: piece.jump() })
-    .filter(each => not each.factor.is_zero())
-
-  first = Impulse { time: Number.whole(0), factor: @jump_at_zero() }
-  if not first.factor.is_zero() { impulses.insert(0, first) }
-
+  slopes = @switches.map(piece => Piece { ..piece, signal: piece.signal.derivative() })
+  jumps = @switches.map(piece => Impulse { time: piece.start, factor: piece.jump() })
   Switched {
-    pieces: slopes.filter(piece => not piece.signal.is_zero()),
-    impulses,
-    onset: @onset.derivative(),
+    opening: @opening.derivative(),
+    switches: slopes.filter(piece => not piece.signal.is_zero()),
+    impulses: jumps.filter(each => not each.factor.is_zero()),
   }
 }
-
-fn Switched.jump_at_zero(self) -> Signal { without_cancelled(@onset.at(Number.whole(0))) }
 
 fn Piece.jump(self) -> Signal { without_cancelled(@signal.at(@start)) }
 
 // Returns none if there's an impulse, or anything switches.
 pub fn Switched.to_signal(self) -> Signal? {
-  if not @impulses.is_empty() or not @onset.is_zero() { return none }
-
-  match @pieces {
-    [] => signal.zero()
-    [only] if only.start.is_zero() => only.signal
-    else => none
-  }
+  if @switches.is_empty() and @impulses.is_empty() { @opening } else { none }
 }
 
 // Returns the stretches between switches and impulses, which cover all times from 0 onward.
@@ -195,7 +213,7 @@ pub fn Switched.stretches(self) -> List<Stretch> {
 
   // After 0, there's a new stretch at each switch, and at each impulse that has some strength and
   // isn't at a switch. There's none anywhere else.
-  spec steps = @pieces.map(piece => piece.start).filter(start => not start.is_zero())
+  spec steps = @switches.map(piece => piece.start).filter(start => not start.is_zero())
   claim is_permutation(
     result[1..].map(stretch => stretch.start),
     steps + @impulse_times().filter(time => not time.is_zero() and not steps.has(time)),
@@ -207,7 +225,7 @@ pub fn Switched.stretches(self) -> List<Stretch> {
     steps,
   )
 
-  switches = @pieces.map(piece => piece.start).filter(start => not start.is_zero())
+  switches = @switches.map(piece => piece.start).filter(start => not start.is_zero())
   impulse_times = @impulse_times().filter(time => not time.is_zero() and not switches.has(time))
   starts = merged(switches, impulse_times)
   found = List.filled_by(starts.size + 1, at => Stretch {
@@ -243,10 +261,12 @@ pub fn Switched.impulse_times(self) -> List<Number> {
   @impulses.filter(each => not each.strength().is_zero()).map(each => each.time)
 }
 
-// Returns the formula that holds from this time until the next switch. It leaves out impulses.
+// Returns the formula that holds from this time, which is 0 or later, until the next switch. It
+// leaves out impulses.
 pub fn Switched.formula_from(self, time: Number) -> Signal {
-  started = @pieces.partition_point(piece => piece.start.compare(time) <= 0)
-  signal.sum(@pieces[..started].map(piece => piece.signal))
+  later = @later_switches()
+  started = later.partition_point(piece => piece.start.compare(time) <= 0)
+  signal.sum([copy @opening].list() + later[..started].map(piece => piece.signal))
 }
 
 // What a piece and an impulse have in common: a time, and the signal that they multiply.

@@ -2,10 +2,12 @@ import ./samples { SampleTerms, Small, is_close, sample_value, signal_of, value_
 
 data Step { start: Small, height: Small }
 
+fn switched_on(start: Int, f: Signal) -> Switched { step(Number.whole(start)).mul(always(f)) }
+
 fn of_steps(steps: [Step]) -> Switched {
   var total = zero()
-  for step in steps {
-    total = total.add(from(Number.whole(step.start), signal.constant(Number.whole(step.height))))
+  for each in steps {
+    total = total.add(switched_on(each.start, signal.constant(Number.whole(each.height))))
   }
 
   total
@@ -20,6 +22,17 @@ test "sums and products of steps have the right height at each time" (a: [Step],
     product = of_steps(a).mul(of_steps(b)).formula_from(Number.whole(time))
     expect product.to_number() == Number.whole(height_at(a, time) * height_at(b, time))
   }
+}
+
+test "a switch at 0 changes nothing from 0 onward" (steps: [Step]) {
+  input = of_steps(steps)
+  earlier = of_steps(steps.map(each => Step {
+    ..each,
+    start: if each.start == 0 { -1 } else { each.start },
+  }))
+
+  expect input.without_switch_at_zero() == earlier
+  expect input.pieces() == earlier.pieces() and input.stretches() == earlier.stretches()
 }
 
 test "stretches run from 0, in order, and skip a switch that cancels" {
@@ -61,7 +74,7 @@ test "impulses add up, and take the height of the steps that are on" (
   })
 
   product = of_impulses(impulses).mul(of_steps(steps))
-  expect product.impulses == expected and product.pieces.is_empty()
+  expect product.impulses == expected and product.pieces().is_empty()
   expect of_steps(steps).mul(of_impulses(impulses)) == product
   expect product.add(product.neg()).is_zero()
 }
@@ -116,7 +129,7 @@ test "a derivative and its impulses integrate to the change since just before 0"
 ) {
   var input = zero(), change = 0.0
   for (start, terms) in switches {
-    input = input.add(from(Number.whole(start), signal_of(terms)))
+    input = input.add(switched_on(start, signal_of(terms)))
     change += sample_value(terms, 3.0)
     if start < 0 { change -= sample_value(terms, 0.0) }
   }

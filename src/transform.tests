@@ -2,7 +2,7 @@ import ./problem
 import ./samples { Angle, SampleTerms, signal_of }
 
 fn drives(input: Str) -> List<Drive> {
-  problem.parse("y' = {input}", ["y(0) = 0"]).input.pieces.flat_map(piece => drives_of(piece))
+  problem.parse("y' = {input}", ["y(0) = 0"]).input.pieces().flat_map(piece => drives_of(piece))
 }
 
 // Returns the coefficients of the transform's numerator and denominator.
