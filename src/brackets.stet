@@ -21,8 +21,11 @@ pub fn find_enclosing_prime(text: Str, position: Size) -> Size? {
 fn find_unpaired(text: Str, start: Int, step: Int) -> Size? {
   var at = start, depth = 0
   while text.get(at) is some(byte) {
-    if byte == '(' { depth += step } else if byte == ')' { depth -= step }
-    if depth < 0 { return at }
+    if byte is '(' | ')' {
+      depth += if byte == '(' { step } else { -step }
+      if depth < 0 { return at }
+    }
+
     at += step
   }
 

@@ -40,6 +40,8 @@ pub fn sum(signals: [Signal]) -> Signal {
 pub fn Signal.is_zero(self) -> Bool { @terms.is_empty() }
 
 pub fn Signal.add(self, other: Signal) -> Signal {
+  if @is_zero() { return other }
+
   var total = copy self
   for term in other.terms { total.collect(term.coefficient, term.shape) }
   total

@@ -100,7 +100,12 @@ pub fn Switched.highest_power(self) -> Size {
 }
 
 pub fn Switched.add(self, other: Switched) -> Switched {
-  var total = Switched { ..copy self, opening: @opening.add(other.opening) }
+  var total = Switched {
+    opening: @opening.add(other.opening),
+    switches: copy @switches,
+    impulses: copy @impulses,
+  }
+
   for piece in other.switches { collect(edit total.switches, piece) }
   for each in other.impulses { collect(edit total.impulses, each) }
   total
