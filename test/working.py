@@ -263,111 +263,257 @@ def check_derivative(coefficients, source, start):
     check_problem(coefficients, stated, start, typed=typed)
 
 
-def check_working(working, coefficients, source, start):
-    names = dict(BUILT_IN)
-    force = function(source, "t", names)
-    strengths = strengths_in(source)
-    states = runge_kutta(coefficients, force, strengths, start)
-    assert section_of(working, STEPS[0]).endswith(f"  {BEFORE_IMPULSE}\n") == (0 in impulse_times(source))
-    at_zero = {"y" + "_" * k: lambda _, v=v: v for k, v in enumerate(start)}
+class Reference:
+    """What's true of a problem, worked out numerically, and what the names in its working mean."""
 
-    def starting_terms(order):
-        return sum(S ** (order - 1 - k) * start[k] for k in range(order))
+    def __init__(self, working, coefficients, source, start):
+        self.coefficients, self.source, self.start = coefficients, source, start
+        self.strengths = strengths_in(source)
+        self.states = runge_kutta(coefficients, function(source, "t", BUILT_IN), self.strengths, start)
+        self.at_zero = {"y" + "_" * k: lambda _, v=v: v for k, v in enumerate(start)}
 
-    # A name means what the last line that defines it says. Every other line has to agree.
-    for name, variable, text in re.findall(r"^  ([Yy]\d+|y)\(([st])\) = ([^=\n]+)", working, re.M):
-        names[name] = function(text, variable, names)
-    transformed_force = transform_of(source, names)
-    carried = sum(c * starting_terms(k) for k, c in enumerate(coefficients))
-    whole = (transformed_force + carried) / sum(c * S**k for k, c in enumerate(coefficients))
-    if "y" in names:
-        expect_close([whole, laplace(names["y"])], "y(t)")
-    names.update(Y=lambda _: whole, F=lambda _: transformed_force)
-    for name in [name for name in names if re.fullmatch(r"y\d+", name)]:
-        expect_close([laplace(names[name]), names[name.upper()](S)], name)
+        force = transform_of(source, BUILT_IN)
+        carried = sum(c * self.starting_terms(k) for k, c in enumerate(coefficients))
+        self.transform = (force + carried) / sum(c * S**k for k, c in enumerate(coefficients))
 
-    def value(text, **local):
-        return eval(compiled(text), names, {"s": S, **local})
+        # A name means what the last line that defines it says. Every other line has to agree.
+        self.names = dict(BUILT_IN, F=lambda _: force, Y=lambda _: self.transform)
+        for name, variable, text in re.findall(r"^  ([Yy]\d+|y)\(([st])\) = ([^=\n]+)", working, re.M):
+            self.names[name] = function(text, variable, self.names)
 
-    def transform_side(text):
+    def starting_terms(self, order):
+        return sum(S ** (order - 1 - k) * self.start[k] for k in range(order))
+
+    def value(self, text, **local):
+        return eval(compiled(text), self.names, {"s": S, **local})
+
+    def value_in_s(self, text):
         if found := re.fullmatch(r"L\{y('*)\}", text):
-            return S ** len(found[1]) * whole - starting_terms(len(found[1]))
+            return S ** len(found[1]) * self.transform - self.starting_terms(len(found[1]))
         if found := re.fullmatch(r"L\{(.*)\}", text):
-            return transform_of(found[1], names)
-        return value(text, **at_zero)
+            return transform_of(found[1], self.names)
+        return self.value(text, **self.at_zero)
 
-    def expect_same_impulses(left, right, line):
-        for pair in zip(strengths_in(left).values(), strengths_in(right).values()):
-            expect_close(pair, line)
+    def expect_true_in_s(self, line):
+        expect_close([self.value_in_s(side) for side in sides_of(line)], line)
 
-    lines = [line.strip() for line in working.splitlines()]
-    times, fading, begins = TIMES, None, None
-    for at, line in enumerate(lines):
-        if re.match(r"\d\. |Problem", line):
-            section, times = line, TIMES
-        elif found := re.fullmatch(r"For (.*):", line):
-            times, begins = times_in(found[1]), bounds_of(found[1])[0]
-        elif line == BEFORE_IMPULSE:
-            assert STEPS[0] in section, line
-        elif found := re.fullmatch(r"Take the impulse's factor at t = (.*):", line):
-            for inside in re.findall(r"delta\((t(?: - (?:sqrt\(2\)|[^)]*))?)\)", lines[at + 1]):
-                expect_close([0, value(inside, t=value(found[1]))], line)
-        elif lines[at - 1].startswith("Take"):
-            stated, taken = line.split(" = ")
-            expect_same_impulses(stated, taken, line)
-            assert not re.search(r"(?<![a-z])t", taken.replace("delta(t", "")), line
-        elif found := re.fullmatch(r"y('*) jumps by (.*) at t = (.*), from (.*) to (.*)", line):
-            size, time, before, after = map(value, found.groups()[1:])
-            assert time == begins, line
-            expect_close([states[time][len(found[1])], after, before + size], line)
-            expect_close([strengths[time] / coefficients[-1], size], line)
-        elif found := re.fullmatch(r"so (.*) has an impulse of strength (.*), as the input does", line):
-            expect_close([coefficients[-1], value(found[1], **{"y" + "_" * len(start): 1})], line)
-            expect_close([strengths[begins], value(found[2])], line)
-        elif line.startswith(("Roots", "Some of the roots")):
-            count = 0
-            for root in line.split(": ")[1].split(", "):
-                root, _, repeats = root.rstrip().partition(" (multiplicity ")
-                count += int(repeats[:-1] or 1) * (2 if "±" in root else 1)
-                assert multiplicity(coefficients, value(root.replace("±", "+"))) == int(repeats[:-1] or 1), line
-            assert count == len(start) if line.startswith("Roots") else count < len(start), line
-        elif line.startswith("fading:"):
-            fading = line[7:]
-        elif line.startswith("lasting:"):
-            for t in times:
-                expect_close([states[t][0], value(fading, t=t) + value(line[8:], t=t)], line)
-        elif found := re.fullmatch(r"y('*)\(([^t]*|sqrt\(2\))\) = (.*), as (.*)", line):
-            assert found[4] == ("given" if found[2] == "0" else "just before the switch"), line
-            expect_close([states[value(found[2])][len(found[1])], value(found[3])], line)
-        elif found := re.fullmatch(r"After the switch at t = (.*), work in (.*) and multiply by (.*):", line):
-            delays = [value(found[1]), 2 - value(found[2], t=2), -math.log(value(found[3])) / S]
-            expect_close(delays, line)
-        elif " = " not in line:
-            # `check_resonance` and `check_fading_and_lasting` read the first two kinds.
-            is_read = "resonance" in section or line.startswith("In the long run")
-            assert is_read or line in ("", "Multiply by the denominator:", "Compare the coefficients:", "Solve:"), line
-        elif section == "Problem" and "(0)" in line:
-            expect_close([0] + [value(each.replace("=", "-"), **at_zero) for each in line.split(", ")], line)
-        elif section == "Problem" or "Check" in section:
-            sides = re.sub(", which is the input( after the impulse)?$", "", line).split(" = ")
-            if section == "Problem":
-                expect_same_impulses(source, sides[1], line)
-            for t in times:
-                state = {"y" + "_" * k: v for k, v in enumerate(states[t])}
-                expect_close([value(side, t=t, **state) for side in sides], line)
-        elif found := re.fullmatch(r"L\^-1\{(.*)\} = (.*)", line):
-            expect_close([value(found[1]), laplace(function(found[2], "t", names))], line)
-        elif "(s)" in line or line.startswith("L{") or "partial" in section or "Solve" in section:
-            if lines[at + 1].startswith("Multiply"):
-                for constant in lines[lines.index("Solve:", at) + 1].split(", "):
-                    names[constant.split(" = ")[0]] = value(constant.split(" = ")[1])
-            if lines[at - 1] != "Solve:":
-                sides = re.sub(r"^s\^\d+: ", "", line).split(" = ")
-                expect_close([transform_side(side) for side in sides], line)
+    def expect_true_in_t(self, line, times=TIMES):
+        for t in times:
+            known = [self.states[t][0]] if line.startswith("y(t)") else []
+            expect_close(known + [self.value(side, t=t) for side in sides_of(line)], line)
+
+    def expect_true_of_solution(self, line, times=TIMES):
+        """In this line, a bare y, y' and so on stand for the solution and its derivatives."""
+        for t in times:
+            state = {"y" + "_" * k: v for k, v in enumerate(self.states[t])}
+            expect_close([self.value(side, t=t, **state) for side in sides_of(line)], line)
+
+
+def sides_of(line):
+    assert " = " in line, line
+    return line.split(" = ")
+
+
+def expect_same_impulses(left, right, line):
+    for pair in zip(strengths_in(left).values(), strengths_in(right).values()):
+        expect_close(pair, line)
+
+
+def outline_of(working):
+    """Returns each step's title and entries. An entry is a line, and the details indented below it."""
+    steps = []
+    for line in filter(None, working.splitlines()):
+        if line.startswith("    "):
+            _, details = entries[-1]
+            details.append(line.strip())
+        elif line.startswith("  "):
+            entries.append((line.strip(), []))
         else:
-            for t in times:
-                known = [states[t][0]] if line.startswith("y(t)") else []
-                expect_close(known + [value(side, t=t) for side in line.split(" = ")], line)
+            entries = []
+            steps.append((re.sub(r"^\d\. ", "", line), entries))
+    return steps
+
+
+def lines_of(entries):
+    """Takes entries that shouldn't have details."""
+    assert not any(details for _, details in entries), entries
+    return [line for line, _ in entries]
+
+
+def stretch_of(heading):
+    return re.fullmatch(r"For (.*):", heading)[1]
+
+
+# There's a function for each step of the working. It fails on any line that it can't read.
+
+
+def check_statement(reference, entries):
+    equation, conditions = lines_of(entries)
+    reference.expect_true_of_solution(equation)
+    expect_same_impulses(reference.source, sides_of(equation)[1], equation)
+    for condition in conditions.split(", "):
+        left, right = (reference.value(side, **reference.at_zero) for side in sides_of(condition))
+        expect_close([0, left - right], condition)
+
+
+def check_derivative_transforms(reference, entries):
+    lines = lines_of(entries)
+    if 0 in impulse_times(reference.source):
+        assert lines.pop() == BEFORE_IMPULSE, entries
+    for line in lines:
+        reference.expect_true_in_s(line)
+
+
+def check_input_transform(reference, entries):
+    for line, details in entries:
+        if line.startswith("After the switch"):
+            check_switch(reference, line, details)
+        elif line.startswith("Take the impulse's factor"):
+            check_impulse_factor(reference, line, details)
+        elif line.startswith(("L{", "F(s)")):
+            assert not details, details
+            reference.expect_true_in_s(line)
+        else:  # This rewrites the input that's on from the start.
+            assert not details, details
+            reference.expect_true_in_t(line)
+
+
+def check_switch(reference, line, rewritings):
+    time, since, delay = re.fullmatch(r"After the switch at t = (.*), work in (.*) and multiply by (.*):", line).groups()
+    expect_close([reference.value(time), 2 - reference.value(since, t=2), -math.log(reference.value(delay)) / S], line)
+    for rewriting in rewritings:
+        reference.expect_true_in_t(rewriting)
+
+
+def check_impulse_factor(reference, line, details):
+    time = reference.value(re.fullmatch(r"Take the impulse's factor at t = (.*):", line)[1])
+    [equality] = details
+    for inside in re.findall(r"delta\((t(?: - (?:sqrt\(2\)|[^)]*))?)\)", equality):
+        expect_close([0, reference.value(inside, t=time)], line)
+
+    stated, taken = sides_of(equality)
+    expect_same_impulses(stated, taken, equality)
+    assert not re.search(r"(?<![a-z])t", taken.replace("delta(t", "")), equality
+
+
+def check_solving(reference, entries):
+    for line in lines_of(entries):
+        if line.startswith(("Roots", "Some of the roots")):
+            check_roots(reference, line)
+        else:
+            reference.expect_true_in_s(line)
+
+
+def check_roots(reference, line):
+    count = 0
+    for each in line.split(": ")[1].split(", "):
+        root, _, rest = each.partition(" (multiplicity ")
+        repeats = int(rest[:-1] or 1)
+        assert multiplicity(reference.coefficients, reference.value(root.replace("±", "+"))) == repeats, line
+        count += repeats * (2 if "±" in root else 1)
+    order = len(reference.start)
+    assert count == order if line.startswith("Roots") else count < order, line
+
+
+def check_fractions(reference, entries):
+    for line, details in entries:
+        if details:
+            check_constants(reference, details)
+        reference.expect_true_in_s(line)
+
+
+def check_constants(reference, details):
+    """This also gives A, B and so on the values that were found, for the expansion to use."""
+    multiply, cleared, compare, *rows, solve, constants = details
+    assert (multiply, compare, solve) == ("Multiply by the denominator:", "Compare the coefficients:", "Solve:"), details
+    for name, text in map(sides_of, constants.split(", ")):
+        reference.names[name] = reference.value(text)
+
+    reference.expect_true_in_s(cleared)
+    for row in rows:
+        reference.expect_true_in_s(re.fullmatch(r"s\^\d+: (.*)", row)[1])
+
+
+def check_inverses(reference, entries):
+    for line in lines_of(entries):
+        if found := re.fullmatch(r"L\^-1\{(.*)\} = (.*)", line):
+            expect_close([reference.value(found[1]), laplace(function(found[2], "t", reference.names))], line)
+        else:
+            reference.expect_true_in_t(line)
+
+
+def check_answer(reference, entries):
+    for line, details in entries:
+        if details:
+            [formula] = details
+            reference.expect_true_in_t(formula, times_in(stretch_of(line)))
+        else:
+            reference.expect_true_in_t(line)
+
+
+def check_separation(reference, entries):
+    """`check_fading_and_lasting` reads which terms are in each part, and the long run."""
+    *stretches, (outlook, _) = entries
+    assert outlook.startswith("In the long run"), outlook
+    for heading, details in stretches:
+        fading, lasting = re.fullmatch(r"fading:  (.*)\nlasting: (.*)", "\n".join(details)).groups()
+        for t in times_in(stretch_of(heading)):
+            expect_close([reference.states[t][0], reference.value(fading, t=t) + reference.value(lasting, t=t)], details)
+
+
+def check_substitution(reference, entries):
+    for heading, details in entries:
+        stretch = stretch_of(heading)
+        for line in details:
+            check_substitution_line(reference, line, stretch)
+
+
+def check_substitution_line(reference, line, stretch):
+    """No line fits more than one of these patterns, so their order doesn't matter."""
+    value, start, leading = reference.value, bounds_of(stretch)[0], reference.coefficients[-1]
+    if found := re.fullmatch(r"([^,]*)(, which is the input( after the impulse)?)?", line):
+        reference.expect_true_of_solution(found[1], times_in(stretch))
+    elif found := re.fullmatch(r"y('*)\((.*)\) = (.*), as (.*)", line):
+        assert found[4] == ("given" if found[2] == "0" else "just before the switch"), line
+        expect_close([reference.states[value(found[2])][len(found[1])], value(found[3])], line)
+    elif found := re.fullmatch(r"y('*) jumps by (.*) at t = (.*), from (.*) to (.*)", line):
+        size, time, before, after = map(value, found.groups()[1:])
+        assert time == start, line
+        expect_close([reference.states[time][len(found[1])], after, before + size], line)
+        expect_close([reference.strengths[time] / leading, size], line)
+    elif found := re.fullmatch(r"so (.*) has an impulse of strength (.*), as the input does", line):
+        expect_close([leading, value(found[1], **{"y" + "_" * len(reference.start): 1})], line)
+        expect_close([reference.strengths[start], value(found[2])], line)
+    else:
+        raise AssertionError(f"can't read: {line}")
+
+
+STEP_CHECKS = {
+    "Problem": check_statement,
+    "Transform the derivatives": check_derivative_transforms,
+    "Transform the input": check_input_transform,
+    "Solve for Y(s)": check_solving,
+    "Look for resonance": lambda *_: None,  # `check_resonance` reads all of this step.
+    "Split into partial fractions": check_fractions,
+    "Convert each fraction back": check_inverses,
+    "Answer": check_answer,
+    "Separate the fading part from the lasting one": check_separation,
+    "Check by differentiating": check_substitution,
+}
+
+
+def check_named_functions(reference):
+    """y(t) has to have the transform Y(s), and y1(t) the transform Y1(s), and so on."""
+    for name, f in reference.names.items():
+        if re.fullmatch(r"y\d*", name):
+            expect_close([reference.names[name.upper()](S), laplace(f)], name)
+
+
+def check_working(working, coefficients, source, start):
+    reference = Reference(working, coefficients, source, start)
+    check_named_functions(reference)
+    for title, entries in outline_of(working):
+        STEP_CHECKS[title](reference, entries)
 
 
 def random_problem(rng, impulse_count=0):
