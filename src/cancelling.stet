@@ -2,10 +2,11 @@
 // do, or 4 cos(pi/5) and 1 + sqrt(5).
 //
 // A Signal only collects like terms, so its `is_zero` and `==` can be false where the values agree.
-// They'll do for keeping a list short, or for choosing how to print something. Wherever a wrong
-// "no" would change the answer or what's said about it, use `comes_to_zero`, `are_equal` or
-// `without_cancelled`. The stretches, the strengths of impulses, the solver's cancelling of a
-// factor, resonance, the long run and the check all rest on these.
+// They'll do for keeping a list short, or for choosing how to print something. `is_zero` is also
+// right for a result of `without_cancelled`, such as an impulse's strength. Anywhere else that a
+// wrong "no" would change the answer or what's said about it, use `comes_to_zero` or `are_equal`.
+// The stretches, the strengths of impulses, the solver's cancelling of a factor, resonance, the
+// long run and the check all rest on this module.
 import big { Integer }
 import ./angle
 import ./field { Field }

@@ -40,7 +40,7 @@ pub fn from(start: Number, value: Signal) -> Switched {
   single
 }
 
-// Returns u(t - start). This is the only way to make a switch at 0.
+// Returns u(t - start). Every switch at 0 comes from here.
 pub fn step(start: Number) -> Switched {
   one = signal.constant(Number.whole(1))
   if not start.is_zero() { return from(start, one) }
