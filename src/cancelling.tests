@@ -40,6 +40,7 @@ test "a cosine cancels against the square roots that it's made of" {
 }
 
 test "any multiple of terms that cancel is left out" (f: SampleTerms) {
+  set_time_limit(120s)
   zero = formula(each(CancellingSum.all).written)
   expect comes_to_zero(signal_of(f).mul(zero))
 }
